@@ -1,0 +1,24 @@
+// An aim is two whole numbers, so that a player can repeat any throw exactly, including the
+// recorded one.
+import ./courtyard { Point, bearing }
+
+pub const widest_turn = 170
+
+// Half degrees to the right of straight ahead.
+pub type Turn = Int where -widest_turn <= it <= widest_turn
+pub type Power = Int where 1 <= it <= 100
+
+pub data Aim { turn: Turn = 0, power: Power = 50 }
+
+pub fn Aim.degrees(self) -> F64 { F64(@turn) / 2.0 }
+
+// In centimeters a second.
+pub fn Aim.velocity(self) -> Point { bearing(@degrees()) * (300.0 + 3.0 * F64(@power)) }
+
+// Moves the aim by some steps, and stops at its limits.
+pub fn Aim.nudged(self, turn: Int = 0, power: Int = 0) -> Aim {
+  Aim {
+    turn: (Int(@turn) + turn).clamp(-widest_turn, widest_turn),
+    power: (Int(@power) + power).clamp(1, 100),
+  }
+}
