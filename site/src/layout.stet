@@ -56,7 +56,7 @@ fn Draft.flown_for(self, hundredths: Int) -> Draft? {
     leg.push(ball.position)
   }
 
-  Draft { ..self, ball, path: @path + leg }
+  Draft { ..copy self, ball, path: copy @path + leg }
 }
 
 // Plants a railing where the ball is, at a slant that leaves room for the next leg, and flies that.
@@ -71,7 +71,7 @@ fn Draft.bounced(self, note: Note, hundredths: Int, edit rng: Rng) -> Draft? {
     before_approach = @path[..max(@path.size - ticks_per_second / 5, 0)]
     if not has_room(railing, @railings, before_approach) { continue }
 
-    var next = Draft { ..self, railings: @railings + [railing] }
+    var next = Draft { ..copy self, railings: copy @railings + [railing] }
     _ = next.ball.bounce_off(railing)
     if next.flown_for(hundredths) is some(flown) { return flown }
   }

@@ -1,0 +1,49 @@
+// Draws the railings.
+import vectors { vec2 }
+import ./courtyard { Point, Railing }
+import ./picture { bar_height, project, xy }
+
+const bars_in_a_railing = 7
+
+// The sun has just set behind the houses, so shadows fall toward the player.
+const shadow_slope: Point = vec2(0.42, 0.46)
+
+fn feet(railing: Railing) -> List<Point> {
+  List.filled_by(
+    bars_in_a_railing,
+    i => project(railing.from.mix(railing.to, F64(i) / F64(bars_in_a_railing - 1))),
+  )
+}
+
+// The bars and their two cross rails. `rise` goes from the foot of a bar to its tip.
+fn frame(railing: Railing, rise: Point) -> Text {
+  (from, to) = (project(railing.from), project(railing.to))
+  bars = feet(railing).map(foot => "M{xy(foot)} l{xy(rise)}")
+  rails = [0.13, 0.8].map(level => "M{xy(from + rise * level)} L{xy(to + rise * level)}")
+  (bars + rails).join(" ")
+}
+
+fn spearheads(railing: Railing, rise: Point) -> Text {
+  feet(railing).map(foot => "M{xy(foot + rise)} m0,-9 l4,9 l-4,5 l-4,-5 z").join(" ")
+}
+
+pub view Shadow(railing: Railing) {
+  <path class="shadow" d={frame(railing, shadow_slope * bar_height(railing))}/>
+}
+
+pub view Ironwork(railing: Railing) {
+  live rise = vec2(0.0, -bar_height(railing))
+
+  <g class="railing" style.--hue={railing.note.hue}>
+    <path class="curb" d="M{xy(project(railing.from))} L{xy(project(railing.to))}"/>
+    <path class="bars" d={frame(railing, @rise)}/>
+    <path class="sheen" d={frame(railing, @rise)}/>
+    <path class="spearheads" d={spearheads(railing, @rise)}/>
+    <g transform="translate({xy(project(railing.center()) + @rise * 0.56)})">
+      <g class="plaque">
+        <circle r="13"/>
+        <text y="5.5">{railing.note.label}</text>
+      </g>
+    </g>
+  </g>
+}
