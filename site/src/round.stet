@@ -1,0 +1,60 @@
+// A player's visit to one courtyard: what's playing there now, and how the last throw went.
+import ./aim { Aim }
+import ./flight { Flight, Strike }
+import ./levels { Level }
+import ./playback { Playback }
+import ./scoring { Score }
+
+// While the player listens, the recorded throw is heard and not seen.
+pub type Activity = listening | throwing(Aim)
+
+pub data Performance { activity: Activity, playback: Playback }
+
+pub data Attempt { aimed: Aim, flown: Flight, score: Score }
+
+pub type Round {
+  pub readonly level: Level,
+  pub readonly playing: Performance? = none,
+  pub readonly latest: Attempt? = none,
+  pub readonly throws: Int = 0,
+}
+  claim if @latest is some(attempt) {
+    attempt.score == scoring.score(@level.puzzle.phrase(), attempt.flown.notes())
+  }
+
+pub fn Round.new(level: Level) -> Round { Round { level } }
+
+pub fn Round.is_throwing(self) -> Bool { @playing is some(now) and now.activity is :throwing(_) }
+
+// There's only one ball, so this does nothing until it's back.
+pub fn Round.throw(edit self, aimed: Aim) {
+  claim if old @is_throwing() { identical(self, old self) }
+
+  if @is_throwing() { return }
+  flown = flight.throw(@level.puzzle.yard, aimed)
+  @playing = Performance { activity: :throwing(aimed), playback: Playback(flown) }
+  @throws += 1
+}
+
+// Plays the phrase from its start. It never cuts a throw short.
+pub fn Round.listen(edit self) {
+  claim if old @is_throwing() { identical(self, old self) }
+
+  if @is_throwing() { return }
+  @playing = Performance { activity: :listening, playback: Playback(@level.puzzle.recording) }
+}
+
+// Lets time pass, and returns the strikes to sound. A throw is scored when it ends.
+pub fn Round.advance(edit self, time: Duration) -> List<Strike> {
+  edit now = @playing else return []
+  due = now.playback.advance(time)
+  if not now.playback.is_over() { return due }
+
+  if now.activity is :throwing(aimed) {
+    flown = now.playback.flown
+    @latest = Attempt { aimed, flown, score: scoring.score(@level.puzzle.phrase(), flown.notes()) }
+  }
+
+  @playing = none
+  due
+}

@@ -1,0 +1,39 @@
+import ./notes { Note }
+
+const mice = levels.build(1)
+
+type FrameLength = Int where 1 <= it <= 5000
+
+fn play_out(edit visit: Round, frame_ms: FrameLength = 16) -> List<Note> {
+  var heard = List<Note>()
+  while visit.playing is not none {
+    heard += visit.advance(Duration.from_ms(frame_ms)).map(strike => strike.note)
+  }
+
+  heard
+}
+
+test "the notes that are heard are the notes that are scored" (aimed: Aim, frame_ms: FrameLength) {
+  var visit = Round(mice)
+  visit.throw(aimed)
+  heard = play_out(edit visit, frame_ms: frame_ms)
+  expect heard == flight.throw(mice.puzzle.yard, aimed).notes()
+  expect visit.latest?.score == scoring.score([:e, :d, :c], heard)
+}
+
+test "listening plays the phrase, and isn't a throw" {
+  var visit = Round(mice)
+  visit.listen()
+  expect play_out(edit visit) == [:e, :d, :c]
+  expect visit.latest is none and visit.throws == 0
+}
+
+test "a throw interrupts the phrase, and nothing interrupts a throw" {
+  var visit = Round(mice)
+  visit.listen()
+  visit.throw(mice.puzzle.solution)
+  visit.throw(Aim {})
+  visit.listen()
+  expect play_out(edit visit) == [:e, :d, :c]
+  expect visit.latest?.score.percent == 100 and visit.throws == 1
+}
