@@ -16,3 +16,14 @@
 
 body { background: var(--night); color: var(--cream) }
 h1, h2 { font-family: var(--font-heading); font-weight: 600 }
+h2 { font-size: 1.35rem; line-height: 1.15 }
+[aria-disabled="true"] { opacity: 0.5; cursor: default }
+
+.panel {
+  display: grid;
+  gap: 0.5rem;
+  padding: 0.8rem 1rem;
+  border: 1px solid var(--edge);
+  border-radius: 14px;
+  background: var(--panel);
+}

@@ -1,6 +1,6 @@
 // An aim is two whole numbers, so that a player can repeat any throw exactly, including the
 // recorded one.
-import ./courtyard { Point, bearing }
+import ./courtyard { Point, bearing, throwing_spot }
 
 pub const widest_turn = 170
 
@@ -21,4 +21,12 @@ pub fn Aim.nudged(self, turn: Int = 0, power: Int = 0) -> Aim {
     turn: (Int(@turn) + turn).clamp(-widest_turn, widest_turn),
     power: (Int(@power) + power).clamp(1, 100),
   }
+}
+
+// An aim is drawn as an arrow on the floor, whose length shows its power.
+const shortest_arrow = 40.0
+const arrow_per_power = 2.2
+
+pub fn Aim.arrow_tip(self) -> Point {
+  throwing_spot + bearing(@degrees()) * (shortest_arrow + arrow_per_power * F64(@power))
 }

@@ -16,3 +16,10 @@ pub fn project(floor: Point) -> Point { corner + vec2(floor.x, floor.y * squash)
 pub fn xy(point: Point) -> Text { "{point.x.to_fixed(1)},{point.y.to_fixed(1)}" }
 
 pub fn bar_height(railing: Railing) -> F64 { F64(railing.note.bar_length) * 0.066 }
+
+// Whether a railing stands between the player and this point of the floor.
+pub fn is_in_front(railing: Railing, point: Point) -> Bool {
+  run = railing.to - railing.from
+  along = (point.x - railing.from.x) / run.x
+  -0.25 < along < 1.25 and railing.from.y + run.y * along.clamp(0.0, 1.0) > point.y
+}

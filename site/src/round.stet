@@ -1,5 +1,6 @@
 // A player's visit to one courtyard: what's playing there now, and how the last throw went.
 import ./aim { Aim }
+import ./courtyard { Point, throwing_spot }
 import ./flight { Flight, Strike }
 import ./levels { Level }
 import ./playback { Playback }
@@ -25,6 +26,16 @@ pub type Round {
 pub fn Round.new(level: Level) -> Round { Round { level } }
 
 pub fn Round.is_throwing(self) -> Bool { @playing is some(now) and now.activity is :throwing(_) }
+
+pub fn Round.ball_position(self) -> Point {
+  if @playing is some(now)
+      and now.activity != :listening
+      and now.playback.trail().last() is some(at) {
+    at
+  } else {
+    throwing_spot
+  }
+}
 
 // There's only one ball, so this does nothing until it's back.
 pub fn Round.throw(edit self, aimed: Aim) {

@@ -1,23 +1,50 @@
 // The picture of the courtyard. The scenery has an <svg> of its own, so that the browser needn't
 // paint it again each time the ball moves.
-import ./courtyard { Courtyard }
+import ./game
 import ./ironwork { Ironwork, Shadow }
+import ./marks { Arrow, Ball, Trail }
 import ./picture
 import ./scenery { Scenery }
 import ./weather { Leaves }
 
-pub view Stage(yard: Courtyard) {
+pub view Stage() {
   <div class="stage">
     <Scenery/>
-    <Leaves gale={yard.gale}/>
+    <Leaves gale={game.yard.gale}/>
     <svg
       class="yard"
       viewBox="0 0 {picture.width} {picture.height}"
       role="img"
-      aria-label="A courtyard with {yard.railings.size} railings"
+      aria-label="A courtyard with {game.yard.railings.size} railings"
     >
-      for i, railing in yard.railings key i { <Shadow railing={railing}/> }
-      for i, railing in yard.railings key i { <Ironwork railing={railing}/> }
+      <Floor/>
+      <Uprights/>
     </svg>
   </div>
+}
+
+view Floor() {
+  <g>
+    for i, railing in game.yard.railings key i { <Shadow railing={railing}/> }
+    if game.visit.playing is some(now) and now.activity is :throwing(_) {
+      <Trail path={now.playback.trail()} strikes={now.playback.sounded()}/>
+    } else if game.outcome is some(attempt) {
+      <Trail path={attempt.flown.path} strikes={attempt.flown.strikes}/>
+    }
+    <Arrow aimed={game.aimed}/>
+  </g>
+}
+
+// The railings from back to front, with the ball just before the first one that it's behind.
+view Uprights() {
+  live ball = game.visit.ball_position()
+  live cover = game.yard.railings.find_where(railing => picture.is_in_front(railing, @ball))
+
+  <g>
+    for i, railing in game.yard.railings key i {
+      if @cover == i { <Ball at={@ball}/> }
+      <Ironwork railing={railing}/>
+    }
+    if @cover is none { <Ball at={@ball}/> }
+  </g>
 }

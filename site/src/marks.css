@@ -1,0 +1,13 @@
+.shade { fill: #2a1f4a; opacity: 0.35 }
+.rubber { fill: #dd3327; stroke: #6e1216; stroke-width: 2 }
+.gleam { fill: #ffd3c2; opacity: 0.85 }
+
+.arrow { fill: none; stroke: #a51d1d; stroke-linecap: round; stroke-linejoin: round }
+.arrow ellipse { stroke: #fff; stroke-width: 2.5; opacity: 0.7 }
+.shaft { stroke-width: 4 }
+.head { fill: #a51d1d; stroke-width: 2 }
+
+polyline { fill: none; stroke-linecap: round; stroke-linejoin: round }
+.trail polyline { stroke: #a51d1d; stroke-width: 4; stroke-dasharray: 0 9; opacity: 0.8 }
+.spot circle { fill: hsl(var(--hue) 85% 80%); stroke: #a51d1d; stroke-width: 2 }
+.spot text { fill: var(--iron); font-size: 12px; font-weight: 700; text-anchor: middle }

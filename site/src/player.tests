@@ -1,0 +1,20 @@
+// Steps that the page tests share.
+import test_tabs { BrowserTab, css, wait }
+
+pub fn aim_at(tab: BrowserTab, turn: Int, power: Int) {
+  tab.type("Direction", "{turn}")
+  tab.type("Power", "{power}")
+}
+
+// Makes a throw, and waits for longer than any can last.
+pub fn throw_at(tab: BrowserTab, turn: Int, power: Int) {
+  aim_at(tab, turn, power)
+  tab.click("Throw")
+  wait(9s)
+}
+
+pub fn shown_aim(tab: BrowserTab) -> List<Text> { tab.texts(css(".dial b")) }
+
+pub fn is_ball_home(tab: BrowserTab) -> Bool {
+  tab.attribute(css(".ball"), "transform") == "translate(550.0,656.4)"
+}
