@@ -27,3 +27,16 @@ h2 { font-size: 1.35rem; line-height: 1.15 }
   border-radius: 14px;
   background: var(--panel);
 }
+
+/* A note's letter on its color, as on the railings' plaques. */
+.disc {
+  display: grid;
+  place-items: center;
+  width: 1.7rem;
+  height: 1.7rem;
+  border-radius: 50%;
+  background: hsl(var(--hue) 85% 70%);
+  color: var(--iron);
+  font-size: 0.9rem;
+  font-weight: 700;
+}

@@ -1,11 +1,16 @@
 import ./controls { Controls }
+import ./phrase { Phrase }
+import ./speaker { Speaker, Synthesizer }
 import ./stage { Stage }
+
+with Speaker = Synthesizer {}
 
 view Page() {
   <main class="dark">
     <header><h1>"A Tune off the Railings"</h1></header>
     <Stage/>
     <aside>
+      <Phrase/>
       <Controls/>
     </aside>
   </main>

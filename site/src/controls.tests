@@ -1,7 +1,8 @@
 import test_tabs { css, open_tab, wait }
-import ./player { aim_at, is_ball_home, shown_aim }
+import ./player { Earpiece, aim_at, is_ball_home, shown_aim }
+import ./speaker { Speaker }
 
-with test_tabs
+with test_tabs, Speaker = Earpiece {}
 
 test "the sliders and their buttons set the aim, and stop at its limits" {
   tab = open_tab("/")

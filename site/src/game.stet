@@ -1,10 +1,19 @@
 // The page's state, and what a player can do to it.
 import ./aim { Aim }
+import ./courtyard
+import ./flight { Force, Strike }
 import ./levels
+import ./notes { Note }
 import ./round { Round }
+import ./speaker { Speaker }
+
+// A note that's still ringing. If no railing was struck, all that are tuned to it ring in sympathy.
+pub data Chime { key id: Int, note: Note, force: Force, railing: Int? }
 
 pub var visit = Round(levels.build(1))
 pub var aimed = Aim {}
+pub var chimes = List<Chime>()
+var notes_sounded = 0
 
 pub live level = @visit.level
 pub live yard = @level.puzzle.yard
@@ -13,11 +22,60 @@ pub live is_throwing = @visit.is_throwing()
 // The last throw's result is put away while the next is in the air.
 pub live outcome = if @is_throwing { none } else { @visit.latest }
 
+// The latest note that's ringing in this railing.
+pub fn chime_in(railing: Int, note: Note) -> Chime? {
+  @chimes.last_where(chime => chime.note == note and (chime.railing else railing) == railing)
+}
+
 pub fn set_aim(to: Aim) { @aimed = to }
 
 pub fn nudge(turn: Int = 0, power: Int = 0) { @aimed = @aimed.nudged(turn: turn, power: power) }
 
-pub fn throw() { @visit.throw(@aimed) }
+pub fn throw() {
+  Speaker.wake()
+  @visit.throw(@aimed)
+}
+
+pub fn listen() {
+  Speaker.wake()
+  @visit.listen()
+}
+
+// Sounds one note of the phrase. That has to wait while anything else plays, or it would be taken
+// for a strike.
+pub fn try_note(note: Note) {
+  if @visit.playing is not none { return }
+  Speaker.wake()
+  sound(note, 55, railing: none)
+}
+
+fn sound(note: Note, force: Force, railing: Int?) {
+  pan = if railing is some(i) {
+    1.4 * (@yard.railings[i].center().x / courtyard.width - 0.5)
+  } else {
+    0.0
+  }
+
+  Speaker.clang(note, force, pan)
+  @notes_sounded += 1
+  show_chime(Chime { id: @notes_sounded, note, force, railing })
+}
+
+action show_chime(chime: Chime) {
+  overlap if running
+
+  @chimes.push(chime)
+  await sleep(1s)
+  @chimes.retain(other => other.id != chime.id)
+}
+
+fn advance(time: Duration) {
+  // The phrase mustn't give away which railings played it.
+  is_unseen = @visit.playing?.activity == :listening
+  for strike in @visit.advance(time) {
+    sound(strike.note, strike.force, railing: if is_unseen { none } else { strike.railing })
+  }
+}
 
 task perform {
   run while @visit.playing is not none
@@ -29,6 +87,6 @@ task perform {
     // A hidden tab gets no frames. The ball waits for it, or its notes would all come at once.
     seconds = min(now - last_frame, 100.0) / 1000.0
     last_frame = now
-    _ = @visit.advance(Duration.from_float_seconds(seconds) else panic("a frame has no length"))
+    advance(Duration.from_float_seconds(seconds) else panic("a frame has no length"))
   }
 }

@@ -8,6 +8,21 @@ path { stroke-linecap: round; stroke-linejoin: round }
 .plaque circle { fill: var(--enamel); stroke: var(--iron); stroke-width: 2.5 }
 .plaque text { fill: var(--iron); font-size: 16px; font-weight: 700; text-anchor: middle }
 
+/* A harder hit looks brighter too: it flashes whiter, shakes further and ripples wider. */
+.ringing { animation: shake 0.06s 6 alternate }
+.ringing .bars { animation: flash 0.9s ease-in }
+.ripple { fill: hsl(var(--hue) 100% 80% / 0.5); stroke: #fff; opacity: 0; animation: ripple 0.8s ease-out }
+.quaver { fill: var(--enamel); stroke: var(--iron); stroke-width: 1; scale: 1.6; opacity: 0; animation: rise 1s ease-out }
+
+@keyframes shake { to { translate: calc(0.04px * var(--force)) } }
+@keyframes flash { from { stroke: hsl(var(--hue) 95% calc(50% + 0.45% * var(--force))) } }
+@keyframes ripple { from { opacity: 1 } to { scale: calc(2.5 + 0.04 * var(--force)) } }
+@keyframes rise { 0%, 60% { opacity: 1 } to { translate: 10px -85px } }
+
+@media (prefers-reduced-motion: reduce) {
+  .ringing, .ripple, .quaver { animation: none }
+}
+
 @media (width < 40rem) {
   .plaque { scale: 1.6 }
 }

@@ -1,6 +1,7 @@
 // Draws the railings.
 import vectors { vec2 }
 import ./courtyard { Point, Railing }
+import ./flight { Force }
 import ./picture { bar_height, project, xy }
 
 const bars_in_a_railing = 7
@@ -31,15 +32,24 @@ pub view Shadow(railing: Railing) {
   <path class="shadow" d={frame(railing, shadow_slope * bar_height(railing))}/>
 }
 
-pub view Ironwork(railing: Railing) {
+pub view Ironwork(railing: Railing, ringing: Force?) {
   live rise = vec2(0.0, -bar_height(railing))
 
-  <g class="railing" style.--hue={railing.note.hue}>
+  <g
+    class="railing"
+    class.ringing={ringing is not none}
+    style.--hue={railing.note.hue}
+    style.--force={ringing else 0}
+  >
     <path class="curb" d="M{xy(project(railing.from))} L{xy(project(railing.to))}"/>
     <path class="bars" d={frame(railing, @rise)}/>
     <path class="sheen" d={frame(railing, @rise)}/>
     <path class="spearheads" d={spearheads(railing, @rise)}/>
     <g transform="translate({xy(project(railing.center()) + @rise * 0.56)})">
+      if ringing is not none {
+        <circle class="ripple" r="20"/>
+        <path class="quaver" d="M 3 -12 q 2 6 8 8 q -4 0 -6 -2 V 7 a 6 4.5 -20 1 1 -2 -3 Z"/>
+      }
       <g class="plaque">
         <circle r="13"/>
         <text y="5.5">{railing.note.label}</text>

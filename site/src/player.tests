@@ -1,5 +1,18 @@
 // Steps that the page tests share.
 import test_tabs { BrowserTab, css, wait }
+import ./flight { Force }
+import ./notes { Note }
+import ./speaker { Speaker }
+
+// A silent speaker. `heard` lists the notes that it has been given.
+pub data Earpiece {}
+
+pub Earpiece is Speaker {
+  fn wake(self) {}
+  fn clang(self, _note: Note, _force: Force, _pan: F64) {}
+}
+
+pub fn heard() -> List<Note> { Speaker.clang.calls.map(call => call.args.note) }
 
 pub fn aim_at(tab: BrowserTab, turn: Int, power: Int) {
   tab.type("Direction", "{turn}")

@@ -43,7 +43,10 @@ view Uprights() {
   <g>
     for i, railing in game.yard.railings key i {
       if @cover == i { <Ball at={@ball}/> }
-      <Ironwork railing={railing}/>
+      chime = game.chime_in(i, railing.note)
+
+      // A new key starts the animations again.
+      <Ironwork key={chime?.id else 0} railing={railing} ringing={chime?.force}/>
     }
     if @cover is none { <Ball at={@ball}/> }
   </g>

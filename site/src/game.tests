@@ -1,0 +1,59 @@
+import test_tabs { css, open_tab, wait }
+import ./player { Earpiece, aim_at, heard, throw_at }
+
+with test_tabs, Speaker = Earpiece {}
+
+test "Listen plays the phrase in its rhythm, and lights each note and its railing" {
+  tab = open_tab("/")
+  expect tab.texts(css(".note")) == ["E", "D", "C"]
+  tab.click("Listen")
+  wait(800ms)
+  expect heard() == [:e]
+  expect tab.texts(css(".sounding")) == ["E"] and tab.texts(css(".ringing")) == ["E"]
+  wait(550ms)
+  expect heard() == [:e, :d] and tab.texts(css(".sounding")) == ["D"]
+  wait(5s)
+  expect heard() == [:e, :d, :c] and tab.count(css(".sounding, .ringing, .trail")) == 0
+}
+
+test "each strike sounds once, at its own force, on a fast screen or a slow one" {
+  tab = open_tab("/")
+  tab.set_frame_rate(each(5, 60, 144))
+  throw_at(tab, 57, 64)
+  expect heard() == [:e, :d, :c]
+  expect Speaker.clang.calls.map(call => call.args.force) == [44, 57, 48]
+  expect Speaker.clang.calls.all(call => call.args.pan > 0.0)
+}
+
+test "nothing that's pressed during a throw adds a note or loses one" {
+  tab = open_tab("/")
+  aim_at(tab, 50, 64)
+  tab.click("Throw")
+  wait(800ms)
+  tab.press_in("Throw", "enter")
+  tab.press_in("Listen", "enter")
+  tab.click("Note 3, C")
+  aim_at(tab, 0, 1)
+  wait(9s)
+  expect heard() == [:e, :d, :c, :e]
+}
+
+test "a throw waits while its tab is hidden" {
+  tab = open_tab("/")
+  aim_at(tab, 57, 64)
+  tab.click("Throw")
+  wait(600ms)
+  tab.hide()
+  wait(1m)
+  tab.show()
+  wait(100ms)
+  expect heard() == [:e]
+  wait(5s)
+  expect heard() == [:e, :d, :c]
+}
+
+test "a note of the phrase can be heard by itself" {
+  tab = open_tab("/")
+  tab.click("Note 2, D")
+  expect heard() == [:d] and tab.texts(css(".ringing")) == ["D"]
+}

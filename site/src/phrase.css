@@ -1,0 +1,22 @@
+header { display: flex; align-items: center; justify-content: space-between; gap: 0.5rem }
+header button { flex: none }
+hgroup { display: grid; gap: 0 }
+hgroup p { color: var(--lamp); font-size: 0.7rem; letter-spacing: 0.1em; text-transform: uppercase }
+
+/* The bars stand on one rail, each at its true length. */
+.notes { display: flex; align-items: end; justify-content: center; height: 4.2rem; border-bottom: 3px solid #57517c }
+
+.note {
+  display: grid;
+  place-items: center;
+  flex: 0 1 3.2rem;
+  height: calc(var(--length) * 0.0035rem);
+  min-height: 0;
+  padding: 0;
+  border-radius: 0;
+  background: linear-gradient(90deg, #9891bd, #57517c) center / 7px 100% no-repeat;
+}
+
+.disc { transition: scale 0.12s, box-shadow 0.12s }
+.note:hover .disc { scale: 1.12 }
+.sounding .disc { scale: 1.3; box-shadow: 0 0 1rem 0.2rem hsl(var(--hue) 90% 65% / 0.7) }

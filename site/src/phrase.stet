@@ -1,0 +1,38 @@
+// The panel that shows the phrase, as a row of bars, and plays it.
+import icons { Icon }
+import ./game
+
+pub view Phrase() {
+  // How many of its notes have been heard, while it's playing.
+  live heard = if game.visit.playing is some(now) and now.activity == :listening {
+    now.playback.sounded().size
+  } else {
+    0
+  }
+
+  <section class="panel phrase" aria-label="The tune">
+    <header>
+      <hgroup>
+        <p>"Courtyard {game.level.number}"</p>
+        <h2>{game.level.title}</h2>
+      </hgroup>
+      <button aria-disabled={game.is_throwing} on.click={game.listen()}>
+        <Icon name={icons.volume_2}/>"Listen"
+      </button>
+    </header>
+    <div class="notes">
+      for i, note in game.level.puzzle.phrase() key i {
+        <button
+          class="plain note"
+          class.sounding={i + 1 == @heard}
+          style.--hue={note.hue}
+          style.--length={note.bar_length}
+          aria-label="Note {i + 1}, {note.label}"
+          on.click={game.try_note(note)}
+        >
+          <span class="disc">{note.label}</span>
+        </button>
+      }
+    </div>
+  </section>
+}

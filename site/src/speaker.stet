@@ -1,0 +1,93 @@
+// Synthesizes the clangs with Web Audio. It's behind a port, so that a test can hear each one.
+import browser
+import random
+import ./flight { Force }
+import ./notes { Note }
+import ./timbre { Mode }
+
+pub port Speaker {
+  // Call this while handling a click or a key. Some browsers won't start sound at any other time.
+  wake()
+
+  // `pan` runs from -1 on the left to 1 on the right.
+  clang(note: Note, force: Force, pan: F64)
+}
+
+pub data Synthesizer {}
+
+pub Synthesizer is Speaker {
+  fn wake(self) { start_audio() }
+  fn clang(self, note: Note, force: Force, pan: F64) { synthesize(note, force, pan) }
+}
+
+data Audio { context: AudioContext, input: AudioNode }
+
+// A browser allows sound only after a click or a key press, so this is made for the first note.
+var audio: Audio? = none
+
+fn start_audio() {
+  if @audio is none and window.supports("AudioContext") {
+    context = AudioContext()
+    @audio = Audio { context, input: courtyard_acoustics(context) }
+  }
+
+  if @audio is some(audio) and audio.context.state != :running { resume(audio.context) }
+}
+
+action resume(context: AudioContext) {
+  restart if running
+
+  await context.resume()
+}
+
+fn synthesize(note: Note, force: Force, pan: F64) {
+  Audio { context, input } = @audio else return
+
+  // A context that's asleep would save up its notes, and play them all when it woke.
+  if context.state != :running and not resume.running { return }
+  now = context.current_time + 0.01
+  position = StereoPannerNode(context, pan: pan)
+  position.connect(input)
+  for mode in Mode.all {
+    peak = timbre.loudness(force) * F64(mode.level(force)) / F64(timbre.full_level)
+    tone = OscillatorNode(context, frequency: note.frequency() * mode.ratio)
+    envelope = GainNode(context, gain: 0)
+    envelope.gain.set_value_at_time(0, now)
+    envelope.gain.linear_ramp_to_value_at_time(peak, now + 0.002)
+    envelope.gain.set_target_at_time(0, now + 0.002, mode.seconds / 7.0)
+    tone.connect(envelope)
+    envelope.connect(position)
+    tone.start(now)
+    tone.stop(now + mode.seconds)
+  }
+}
+
+// Returns the node to play into. It adds the echo of the walls, and keeps a flurry from clipping.
+fn courtyard_acoustics(context: AudioContext) -> AudioNode {
+  input = GainNode(context)
+  echo = ConvolverNode(context, buffer: fading_noise(context.sample_rate))
+  echo_level = GainNode(context, gain: 0.3)
+  limiter = DynamicsCompressorNode(context, threshold: -8, knee: 6, ratio: 8)
+  input.connect(limiter)
+  input.connect(echo)
+  echo.connect(echo_level)
+  echo_level.connect(limiter)
+  limiter.connect(context.destination)
+  input
+}
+
+fn fading_noise(sample_rate: F64) -> AudioBuffer {
+  length = (1.4 * sample_rate).to_int_clamped()
+  buffer = AudioBuffer(length: length, number_of_channels: 2, sample_rate: sample_rate)
+  var rng = random.new(1)
+  for channel in 0..2 {
+    var samples = List<F32>()
+    for i in 0..length {
+      samples.push(F32((rng.float() - 0.5) * (1.0 - F64(i) / F64(length)).powi(4)))
+    }
+
+    buffer.copy_to_channel(samples, channel)
+  }
+
+  buffer
+}
