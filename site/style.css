@@ -1,6 +1,6 @@
 @import "stet/look";
 
-@palette { color: #f3bd5b; gray: cool }
+@palette { color: #f3bd5b }
 
 :root {
   --radius: 10px;
@@ -14,7 +14,21 @@
   --iron: #1d1a2b;
 }
 
-body { background: var(--night); color: var(--cream) }
+/* The look's buttons and dialogs take the colors of the dusk. */
+:root {
+  --background: var(--night);
+  --card: var(--panel);
+  --popover: var(--panel);
+  --secondary: #37325a;
+  --muted: #2b2748;
+  --accent: #37325a;
+  --border: var(--edge);
+  --foreground: var(--cream);
+  --card-foreground: var(--cream);
+  --popover-foreground: var(--cream);
+  --muted-foreground: var(--dim);
+}
+
 h1, h2 { font-family: var(--font-heading); font-weight: 600 }
 h2 { font-size: 1.35rem; line-height: 1.15 }
 [aria-disabled="true"] { opacity: 0.5; cursor: default }

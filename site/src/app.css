@@ -7,8 +7,6 @@ main {
   align-items: start;
   min-height: 100dvh;
   padding: 0.75rem 1.25rem 1.25rem;
-  background: var(--night);
-  color: var(--cream);
 }
 
 header { grid-column: 1 / -1; display: flex; align-items: center; gap: 0.25rem }

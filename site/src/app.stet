@@ -2,6 +2,7 @@ import ./controls { Controls }
 import ./phrase { Phrase }
 import ./speaker { Speaker, Synthesizer }
 import ./stage { Stage }
+import ./verdict { Verdict }
 
 with Speaker = Synthesizer {}
 
@@ -12,6 +13,7 @@ view Page() {
     <aside>
       <Phrase/>
       <Controls/>
+      <Verdict/>
     </aside>
   </main>
 }

@@ -38,5 +38,5 @@ test "a thrown ball leaves a trail that numbers its strikes, and then comes back
 
   // After 127 ticks the throw has gone (124.2, -228.8), and the gale has added (-8.5, 14.7).
   expect tab.attribute(css(".spot", text: "1"), "transform") == "translate(665.7,498.0)"
-  expect (tab.attribute(css(".trail polyline"), "points") else "").contains(" 665.7,498.0 ")
+  expect (tab.attribute(css(".trail"), "points") else "").contains(" 665.7,498.0 ")
 }

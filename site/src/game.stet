@@ -17,6 +17,7 @@ var notes_sounded = 0
 
 pub live level = @visit.level
 pub live yard = @level.puzzle.yard
+pub live trail = @visit.trail()
 pub live is_throwing = @visit.is_throwing()
 
 // The last throw's result is put away while the next is in the air.

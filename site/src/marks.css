@@ -8,6 +8,6 @@
 .head { fill: #a51d1d; stroke-width: 2 }
 
 polyline { fill: none; stroke-linecap: round; stroke-linejoin: round }
-.trail polyline { stroke: #a51d1d; stroke-width: 4; stroke-dasharray: 0 9; opacity: 0.8 }
+.trail { stroke: #a51d1d; stroke-width: 4; stroke-dasharray: 0 9; opacity: 0.8 }
 .spot circle { fill: hsl(var(--hue) 85% 80%); stroke: #a51d1d; stroke-width: 2 }
 .spot text { fill: var(--iron); font-size: 12px; font-weight: 700; text-anchor: middle }

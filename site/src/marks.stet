@@ -1,7 +1,7 @@
 // Draws the ball, and the marks on the floor that show where it's going and where it has been.
 import ./aim { Aim }
 import ./courtyard { Point, throwing_spot }
-import ./flight { Strike }
+import ./flight { Flight }
 import ./picture { project, xy }
 
 pub view Ball(at: Point) {
@@ -29,15 +29,18 @@ pub view Arrow(aimed: Aim) {
   </g>
 }
 
-// A path, with a numbered spot at each of its strikes.
-pub view Trail(path: [Point], strikes: [Strike]) {
-  <g class="trail">
-    <polyline points={outline(path, strikes)}/>
-    for i, strike in strikes key i {
+pub view Trail(flown: Flight) {
+  <polyline class="trail" points={outline(flown)}/>
+}
+
+// Numbers the places where the ball struck.
+pub view Spots(flown: Flight) {
+  <g>
+    for i, strike in flown.strikes key i {
       <g
         class="spot"
         style.--hue={strike.note.hue}
-        transform="translate({xy(project(path[strike.tick]))})"
+        transform="translate({xy(project(flown.path[strike.tick]))})"
       >
         <circle r="9"/>
         <text y="4.2">"{i + 1}"</text>
@@ -47,7 +50,8 @@ pub view Trail(path: [Point], strikes: [Strike]) {
 }
 
 // A curve needs only some of its points, but a bounce has to keep its corner.
-fn outline(path: [Point], strikes: [Strike]) -> Text {
+fn outline(flown: Flight) -> Text {
+  Flight { path, strikes } = flown
   var points = List<Text>()
   for tick, point in path {
     if tick % 12 == 0 or tick == path.size - 1 or strikes.any(strike => strike.tick == tick) {

@@ -37,6 +37,15 @@ pub fn Round.ball_position(self) -> Point {
   }
 }
 
+// The player's throw so far, or else their last one.
+pub fn Round.trail(self) -> Flight? {
+  if @playing is some(now) and now.activity is :throwing(_) {
+    Flight { path: now.playback.trail(), strikes: now.playback.sounded() }
+  } else {
+    @latest?.flown
+  }
+}
+
 // There's only one ball, so this does nothing until it's back.
 pub fn Round.throw(edit self, aimed: Aim) {
   claim if old @is_throwing() { identical(self, old self) }

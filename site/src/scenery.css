@@ -8,3 +8,8 @@
 .mortar { fill: #9f8a82 }
 .lantern { fill: #ffecb8; stroke: var(--iron); stroke-width: 2.5; stroke-linejoin: round }
 .lamppost { fill: var(--iron); stroke: var(--iron); stroke-width: 4; stroke-linecap: round; stroke-linejoin: round }
+
+.neighbor { fill: #4a2b35; opacity: 0 }
+.pane, .neighbor { transition: fill 0.25s, opacity 0.25s; transition-delay: calc(var(--turn) * 50ms) }
+.lit .pane { fill: #ffd37c }
+.lit:nth-of-type(even) .neighbor { opacity: 1 }

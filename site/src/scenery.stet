@@ -3,13 +3,17 @@ import random
 import vectors { vec2 }
 import ./courtyard { Point }
 import ./picture { project, xy }
+import ./scoring { Percent }
 
-pub view Scenery() {
+// The neighbors light this percentage of their windows.
+pub view Scenery(applause: Percent) {
   <svg class="scenery" viewBox="0 0 {picture.width} {picture.height}" aria-hidden="true">
     <Gradients/>
     <rect width={picture.width} height="205" fill="url(#dusk)"/>
     <path class="moon" d="M 284 8 a 14 14 0 1 0 14 20 a 13 13 0 0 1 -14 -20"/>
-    for i, house in House.all key i { <Facade house={house} left={220 * i}/> }
+    for i, house in House.all key i {
+      <Facade house={house} position={i} applause={applause}/>
+    }
     <Flagstones/>
     <rect y="190" width={picture.width} height="540" fill="url(#lamplight)"/>
     <Hedge/>
@@ -46,8 +50,8 @@ table House | paint: Literal | eaves: Int {
   umber     | "#62444a"      | 54
 }
 
-view Facade(house: House, left: Int) {
-  <g transform="translate({left} 0)">
+view Facade(house: House, position: Int, applause: Percent) {
+  <g transform="translate({220 * position} 0)">
     <rect y={house.eaves} width="221" height={200 - house.eaves} fill={house.paint}/>
     <g transform="translate(0 {house.eaves})">
       <path
@@ -58,8 +62,16 @@ view Facade(house: House, left: Int) {
       <path class="cornice dentils" d="M 2 6 H 220"/>
     </g>
     for column in 0..3 {
-      <g class="window" transform="translate({44 + 66 * column} {house.eaves / 2 + 56})">
+      // Stepping by 7 scatters the order in which the 15 windows light up.
+      turn = (3 * position + column) * 7 % 15
+      <g
+        class="window"
+        class.lit={turn < applause * 15 / 100}
+        style.--turn={turn}
+        transform="translate({44 + 66 * column} {house.eaves / 2 + 56})"
+      >
         <path class="pane" d="M -16 52 V 14 a 16 14 0 0 1 32 0 V 52 Z"/>
+        <path class="neighbor" d="M -12 52 q 0 -13 8 -15 a 7.5 7.5 0 1 1 8 0 q 8 2 8 15 Z"/>
         <path class="glazing" d="M 0 0 V 52 M -16 16 h 32 M -16 34 h 32"/>
         <path class="cornice" d="M -21 55 h 42"/>
       </g>

@@ -2,14 +2,14 @@
 // paint it again each time the ball moves.
 import ./game
 import ./ironwork { Ironwork, Shadow }
-import ./marks { Arrow, Ball, Trail }
+import ./marks { Arrow, Ball, Spots, Trail }
 import ./picture
 import ./scenery { Scenery }
 import ./weather { Leaves }
 
 pub view Stage() {
   <div class="stage">
-    <Scenery/>
+    <Scenery applause={game.outcome?.score.percent else 0}/>
     <Leaves gale={game.yard.gale}/>
     <svg
       class="yard"
@@ -19,6 +19,7 @@ pub view Stage() {
     >
       <Floor/>
       <Uprights/>
+      if game.trail is some(flown) { <Spots flown={flown}/> }
     </svg>
   </div>
 }
@@ -26,11 +27,7 @@ pub view Stage() {
 view Floor() {
   <g>
     for i, railing in game.yard.railings key i { <Shadow railing={railing}/> }
-    if game.visit.playing is some(now) and now.activity is :throwing(_) {
-      <Trail path={now.playback.trail()} strikes={now.playback.sounded()}/>
-    } else if game.outcome is some(attempt) {
-      <Trail path={attempt.flown.path} strikes={attempt.flown.strikes}/>
-    }
+    if game.trail is some(flown) { <Trail flown={flown}/> }
     <Arrow aimed={game.aimed}/>
   </g>
 }

@@ -1,0 +1,56 @@
+import test_tabs { BrowserTab, css, open_tab, wait }
+import ./player { Earpiece, throw_at }
+import ./speaker { Speaker }
+
+with test_tabs, Speaker = Earpiece {}
+
+// The tune, the notes that were struck, their marks, and the summary.
+fn rows(tab: BrowserTab) -> List<Text> {
+  [
+    tab.texts(css(".wanted")).join(" "),
+    tab.texts(css(".struck")).join(" "),
+    tab.texts(css(".line-up small")).join(" "),
+    tab.texts(css(".verdict h2, .tally, .percent")).join(" / "),
+  ]
+}
+
+test "the recorded throw is note perfect, and lights every window" {
+  tab = open_tab("/")
+  throw_at(tab, 57, 64)
+  expect rows(tab) == ["E D C", "E D C", "right right right", "Note perfect! / 3 right / 100%"]
+  expect tab.count(css(".window.lit")) == 15
+}
+
+test "a stray note is marked extra, and the rest stay right" {
+  tab = open_tab("/")
+  throw_at(tab, 50, 64)
+  expect rows(tab)
+    == ["E D C –", "E D C E", "right right right extra", "One note off / 3 right, 1 extra / 75%"]
+  expect tab.count(css(".window.lit")) == 11
+}
+
+test "missing notes and wrong ones are marked" {
+  tab = open_tab("/")
+  throw_at(tab, 127, 64)
+  expect rows(tab)
+    == ["E D C", "– D –", "missing right missing", "Some of the tune / 1 right, 2 missing / 33%"]
+  throw_at(tab, 43, 64)
+  expect rows(tab)
+    == ["E D C", "E D E", "right right wrong", "One note off / 2 right, 1 wrong / 66%"]
+}
+
+test "a throw that strikes nothing scores nothing" {
+  tab = open_tab("/")
+  throw_at(tab, 0, 64)
+  expect rows(tab)
+    == ["E D C", "– – –", "missing missing missing", "Nothing but hedge / 3 missing / 0%"]
+  expect tab.count(css(".window.lit")) == 0
+}
+
+test "the last result is put away while the next ball is in the air" {
+  tab = open_tab("/")
+  throw_at(tab, 57, 64)
+  tab.click("Throw")
+  wait(1s)
+  expect rows(tab) == ["", "", "", ""] and tab.is_visible("The neighbors are listening…")
+}
