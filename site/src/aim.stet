@@ -30,3 +30,14 @@ const arrow_per_power = 2.2
 pub fn Aim.arrow_tip(self) -> Point {
   throwing_spot + bearing(@degrees()) * (shortest_arrow + arrow_per_power * F64(@power))
 }
+
+// The aim that points at this place on the floor, with the arrow's tip as near to it as it can be.
+pub fn Aim.toward(target: Point) -> Aim {
+  offset = target - throwing_spot
+  turn = 2.0 * offset.x.atan2(-offset.y).to_degrees()
+  power = (offset.length() - shortest_arrow) / arrow_per_power
+  Aim {
+    turn: turn.round().to_int_clamped(-widest_turn, widest_turn),
+    power: power.round().to_int_clamped(1, 100),
+  }
+}

@@ -20,6 +20,7 @@ pub view Controls() {
         min={-widest_turn}
         max={widest_turn}
         value={game.aimed.turn}
+        on.keydown={keep_arrows(event)}
         on.input={game.set_aim(Aim { ..game.aimed, turn: value })}
       />
       <button class="icon ghost" aria-label="Aim right" on.click={game.nudge(turn: 1)}>
@@ -38,6 +39,7 @@ pub view Controls() {
         min="1"
         max="100"
         value={game.aimed.power}
+        on.keydown={keep_arrows(event)}
         on.input={game.set_aim(Aim { ..game.aimed, power: value })}
       />
       <button class="icon ghost" aria-label="Harder" on.click={game.nudge(power: 1)}>
@@ -45,13 +47,18 @@ pub view Controls() {
       </button>
     </div>
     // A button that was really disabled would lose the keyboard's focus at each throw.
-    <button class="primary" aria-disabled={game.is_throwing} on.click={game.throw()}>
+    <button id="throw" class="primary" aria-disabled={game.is_throwing} on.click={game.throw()}>
       "Throw"
     </button>
   </section>
 }
 
-pub fn direction(aimed: Aim) -> Text {
+// On a slider, the arrow keys move that slider.
+fn keep_arrows(event: KeyEvent) {
+  if event.key.starts_with("Arrow") { event.stop_propagation() }
+}
+
+fn direction(aimed: Aim) -> Text {
   if aimed.turn == 0 { return "straight" }
   side = if aimed.turn < 0 { "left" } else { "right" }
   "{aimed.degrees().abs().to_fixed(1)}° {side}"

@@ -12,6 +12,12 @@ pub const squash = 0.74
 
 pub fn project(floor: Point) -> Point { corner + vec2(floor.x, floor.y * squash) }
 
+// The place on the floor that's under the pointer, for an event on the whole picture.
+pub fn floor_under(event: PointerEvent) -> Point {
+  shown = vec2(event.x, event.y) * (width / event.width) - corner
+  vec2(shown.x, shown.y / squash)
+}
+
 // A point as SVG writes it.
 pub fn xy(point: Point) -> Text { "{point.x.to_fixed(1)},{point.y.to_fixed(1)}" }
 

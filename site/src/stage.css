@@ -7,4 +7,4 @@
   user-select: none;
 }
 
-.yard { position: absolute; inset: 0; width: 100%; will-change: transform }
+.yard { position: absolute; inset: 0; width: 100%; cursor: crosshair; touch-action: none; will-change: transform }

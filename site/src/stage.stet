@@ -1,5 +1,6 @@
 // The picture of the courtyard. The scenery has an <svg> of its own, so that the browser needn't
 // paint it again each time the ball moves.
+import ./dragging
 import ./game
 import ./ironwork { Ironwork, Shadow }
 import ./marks { Arrow, Ball, Spots, Trail }
@@ -16,6 +17,11 @@ pub view Stage() {
       viewBox="0 0 {picture.width} {picture.height}"
       role="img"
       aria-label="A courtyard with {game.yard.railings.size} railings"
+      on.pointerdown={dragging.begin(event)}
+      on.pointermove={dragging.follow(event)}
+      on.pointerup={dragging.release(event)}
+      on.pointercancel={if dragging.is_holding(event) { dragging.cancel() }}
+      on.contextmenu={dragging.interrupt(event)}
     >
       <Floor/>
       <Uprights/>

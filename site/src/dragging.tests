@@ -1,0 +1,48 @@
+import test_tabs { BrowserTab, css, open_tab, wait }
+import ./player { Earpiece, heard, shown_aim }
+import ./speaker { Speaker }
+
+with test_tabs, Speaker = Earpiece {}
+
+const yard = css(".yard")
+
+fn has_thrown(tab: BrowserTab) -> Bool { tab.count(css(".trail")) > 0 }
+
+test "dragging moves the arrow's tip, and letting go throws" {
+  tab = open_tab("/")
+  tab.set_frame_rate(10)
+  tab.point_at(yard, 550.0, 20.0)
+  expect shown_aim(tab) == ["straight", "50"]
+  tab.pointer_down()
+  expect shown_aim(tab) == ["straight", "100"]
+
+  // This is 181 cm from the thrower, at 30 degrees.
+  tab.point_at(yard, 640.4, 540.5)
+  expect shown_aim(tab) == ["30.0° right", "64"] and not has_thrown(tab)
+  tab.pointer_up()
+  wait(3s)
+  expect has_thrown(tab) and heard() == [:e, :d, :c]
+}
+
+test "Escape calls a drag off, and a right click doesn't start one" {
+  tab = open_tab("/")
+  tab.point_at(yard, 30.0, 30.0)
+  tab.pointer_down()
+  tab.press("escape")
+  tab.point_at(yard, 60.0, 30.0)
+  tab.pointer_up()
+  tab.right_click(yard)
+  expect shown_aim(tab) == ["straight", "50"] and not has_thrown(tab)
+}
+
+test "a second finger does nothing, and an interrupted touch doesn't throw" {
+  tab = open_tab("/")
+  tab.finger_down(yard, 550.0, 20.0)
+  tab.finger_down(yard, 20.0, 200.0, finger: 2)
+  tab.finger_up(finger: 2)
+  expect shown_aim(tab) == ["straight", "100"]
+  tab.cancel_touch()
+  expect shown_aim(tab) == ["straight", "50"] and not has_thrown(tab)
+  tab.tap(yard)
+  expect has_thrown(tab)
+}

@@ -1,0 +1,29 @@
+// The keyboard's commands. The help lists them from here too.
+import widgets/shortcuts { Command, Listener }
+import ./game
+
+pub type Order = turn(Int) | power(Int) | throw | listen
+
+pub const commands: List<Command<Order>> = [
+  Command { id: :turn(-1), label: "Aim left", keys: "left" },
+  Command { id: :turn(1), label: "Aim right", keys: "right" },
+  Command { id: :power(1), label: "Harder", keys: "up" },
+  Command { id: :power(-1), label: "Softer", keys: "down" },
+  Command { id: :throw, label: "Throw", keys: "t" },
+  Command { id: :listen, label: "Listen", keys: "l" },
+]
+
+var listener = Listener()
+
+pub fn press(key: KeyEvent) {
+  order = @listener.press(key, commands) else return
+  match order {
+    :turn(steps) => game.nudge(turn: steps)
+    :power(steps) => game.nudge(power: steps)
+    :throw => game.throw()
+    :listen => game.listen()
+  }
+
+  // This lets Space and Enter throw next, without taking those keys from the other buttons.
+  Window.focus("throw")
+}
