@@ -1,3 +1,4 @@
+import widgets/tooltips { Tooltips }
 import ./controls { Controls }
 import ./dragging
 import ./keys
@@ -20,5 +21,6 @@ view Page() {
       <Controls/>
       <Verdict/>
     </aside>
+    <Tooltips/>
   </main>
 }

@@ -18,6 +18,7 @@ var notes_sounded = 0
 pub live level = @visit.level
 pub live yard = @level.puzzle.yard
 pub live trail = @visit.trail()
+pub live chalk = @visit.chalk()
 pub live is_throwing = @visit.is_throwing()
 
 // The last throw's result is put away while the next is in the air.
@@ -41,6 +42,13 @@ pub fn listen() {
   Speaker.wake()
   @visit.listen()
 }
+
+pub fn watch() {
+  Speaker.wake()
+  @visit.watch()
+}
+
+pub fn take_hint() { @visit.take_hint() }
 
 // Sounds one note of the phrase. That has to wait while anything else plays, or it would be taken
 // for a strike.

@@ -2,7 +2,7 @@
 import widgets/shortcuts { Command, Listener }
 import ./game
 
-pub type Order = turn(Int) | power(Int) | throw | listen
+pub type Order = turn(Int) | power(Int) | throw | listen | hint
 
 pub const commands: List<Command<Order>> = [
   Command { id: :turn(-1), label: "Aim left", keys: "left" },
@@ -11,6 +11,7 @@ pub const commands: List<Command<Order>> = [
   Command { id: :power(-1), label: "Softer", keys: "down" },
   Command { id: :throw, label: "Throw", keys: "t" },
   Command { id: :listen, label: "Listen", keys: "l" },
+  Command { id: :hint, label: "Hint", keys: "h" },
 ]
 
 var listener = Listener()
@@ -22,6 +23,7 @@ pub fn press(key: KeyEvent) {
     :power(steps) => game.nudge(power: steps)
     :throw => game.throw()
     :listen => game.listen()
+    :hint => game.take_hint()
   }
 
   // This lets Space and Enter throw next, without taking those keys from the other buttons.

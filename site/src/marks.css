@@ -11,3 +11,7 @@ polyline { fill: none; stroke-linecap: round; stroke-linejoin: round }
 .trail { stroke: #a51d1d; stroke-width: 4; stroke-dasharray: 0 9; opacity: 0.8 }
 .spot circle { fill: hsl(var(--hue) 85% 80%); stroke: #a51d1d; stroke-width: 2 }
 .spot text { fill: var(--iron); font-size: 12px; font-weight: 700; text-anchor: middle }
+
+.chalk { stroke: #fff; stroke-width: 3.5; stroke-linecap: round }
+.chalk polyline { stroke-dasharray: 16 7 9 7 }
+.phantom .rubber { fill: #f4f7ff; stroke: #6c6a9c }

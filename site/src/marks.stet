@@ -4,8 +4,8 @@ import ./courtyard { Point, throwing_spot }
 import ./flight { Flight }
 import ./picture { project, xy }
 
-pub view Ball(at: Point) {
-  <g class="ball" transform="translate({xy(project(at))})">
+pub view Ball(at: Point, is_ghost: Bool) {
+  <g class="ball" class.phantom={is_ghost} transform="translate({xy(project(at))})">
     <ellipse class="shade" cx="3" cy="2" rx="12" ry="7"/>
     <circle class="rubber" cy="-10" r="12"/>
     <ellipse class="gleam" cx="-4" cy="-14.5" rx="4" ry="3"/>
@@ -31,6 +31,15 @@ pub view Arrow(aimed: Aim) {
 
 pub view Trail(flown: Flight) {
   <polyline class="trail" points={outline(flown)}/>
+}
+
+pub view Chalk(flown: Flight) {
+  <g class="chalk">
+    <polyline points={outline(flown)}/>
+    for i, strike in flown.strikes key i {
+      <path d="M{xy(project(flown.path[strike.tick]))} m-9,-7 l18,14 m0,-14 l-18,14"/>
+    }
+  </g>
 }
 
 // Numbers the places where the ball struck.

@@ -1,6 +1,6 @@
-header { display: flex; align-items: center; justify-content: space-between; gap: 0.5rem }
-header button { flex: none }
-hgroup { display: grid; gap: 0 }
+footer { display: flex; gap: 0.25rem }
+footer button { flex: auto }
+hgroup { display: grid; gap: 0; text-align: center }
 hgroup p { color: var(--lamp); font-size: 0.7rem; letter-spacing: 0.1em; text-transform: uppercase }
 
 /* The bars stand on one rail, each at its true length. */

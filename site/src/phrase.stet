@@ -11,15 +11,10 @@ pub view Phrase() {
   }
 
   <section class="panel phrase" aria-label="The tune">
-    <header>
-      <hgroup>
-        <p>"Courtyard {game.level.number}"</p>
-        <h2>{game.level.title}</h2>
-      </hgroup>
-      <button aria-disabled={game.is_throwing} on.click={game.listen()}>
-        <Icon name={icons.volume_2}/>"Listen"
-      </button>
-    </header>
+    <hgroup>
+      <p>"Courtyard {game.level.number}"</p>
+      <h2>{game.level.title}</h2>
+    </hgroup>
     <div class="notes">
       for i, note in game.level.puzzle.phrase() key i {
         <button
@@ -34,5 +29,26 @@ pub view Phrase() {
         </button>
       }
     </div>
+    <footer>
+      <button aria-disabled={game.is_throwing} on.click={game.listen()}>
+        <Icon name={icons.volume_2}/>"Listen"
+      </button>
+      <button
+        class="ghost"
+        data-tip="Chalk the next leg of the recorded throw"
+        aria-disabled={not game.visit.has_more_hints()}
+        on.click={game.take_hint()}
+      >
+        <Icon name={icons.pencil_line}/>"Hint"
+      </button>
+      <button
+        class="ghost"
+        data-tip="Watch the whole recorded throw"
+        aria-disabled={game.is_throwing}
+        on.click={game.watch()}
+      >
+        <Icon name={icons.eye}/>"Show me"
+      </button>
+    </footer>
   </section>
 }

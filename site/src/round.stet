@@ -6,10 +6,14 @@ import ./levels { Level }
 import ./playback { Playback }
 import ./scoring { Score }
 
-// While the player listens, the recorded throw is heard and not seen.
-pub type Activity = listening | throwing(Aim)
+// The recorded throw can be listened to without being seen, or watched.
+pub type Activity = listening | watching | throwing(Aim)
 
 pub data Performance { activity: Activity, playback: Playback }
+
+spec fn Performance.aim(self, level: Level) -> Aim {
+  if @activity is :throwing(aimed) { aimed } else { level.puzzle.solution }
+}
 
 pub data Attempt { aimed: Aim, flown: Flight, score: Score }
 
@@ -18,9 +22,17 @@ pub type Round {
   pub readonly playing: Performance? = none,
   pub readonly latest: Attempt? = none,
   pub readonly throws: Int = 0,
+  // How many legs of the recorded throw are chalked on the floor.
+  pub readonly hints: Size = 0,
 }
+  claim @hints <= @level.puzzle.recording.strikes.size
+  // What's heard is a real throw in this courtyard, and so is what's scored.
+  claim if @playing is some(now) {
+    identical(now.playback.flown, flight.throw(@level.puzzle.yard, now.aim(@level)))
+  }
   claim if @latest is some(attempt) {
-    attempt.score == scoring.score(@level.puzzle.phrase(), attempt.flown.notes())
+    identical(attempt.flown, flight.throw(@level.puzzle.yard, attempt.aimed))
+      and attempt.score == scoring.score(@level.puzzle.phrase(), attempt.flown.notes())
   }
 
 pub fn Round.new(level: Level) -> Round { Round { level } }
@@ -64,10 +76,33 @@ pub fn Round.listen(edit self) {
   @playing = Performance { activity: :listening, playback: Playback(@level.puzzle.recording) }
 }
 
+// Makes the recorded throw for the player to see. It's chalked as it goes, and isn't scored.
+pub fn Round.watch(edit self) {
+  claim if old @is_throwing() { identical(self, old self) }
+
+  if @is_throwing() { return }
+  @playing = Performance { activity: :watching, playback: Playback(@level.puzzle.recording) }
+  @hints = max(@hints, 1)
+}
+
+pub fn Round.has_more_hints(self) -> Bool { @hints < @level.puzzle.recording.strikes.size }
+
+pub fn Round.take_hint(edit self) {
+  if @has_more_hints() { @hints += 1 }
+}
+
+// As much of the recorded throw as the hints have shown.
+pub fn Round.chalk(self) -> Flight? {
+  if @hints == 0 { return none }
+  Flight { path, strikes } = @level.puzzle.recording
+  Flight { path: path[..strikes[@hints - 1].tick + 1], strikes: strikes[..@hints] }
+}
+
 // Lets time pass, and returns the strikes to sound. A throw is scored when it ends.
 pub fn Round.advance(edit self, time: Duration) -> List<Strike> {
   edit now = @playing else return []
   due = now.playback.advance(time)
+  if now.activity == :watching { @hints = max(@hints, now.playback.sounded().size) }
   if not now.playback.is_over() { return due }
 
   if now.activity is :throwing(aimed) {

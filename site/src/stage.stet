@@ -3,7 +3,7 @@
 import ./dragging
 import ./game
 import ./ironwork { Ironwork, Shadow }
-import ./marks { Arrow, Ball, Spots, Trail }
+import ./marks { Arrow, Ball, Chalk, Spots, Trail }
 import ./picture
 import ./scenery { Scenery }
 import ./weather { Leaves }
@@ -33,6 +33,7 @@ pub view Stage() {
 view Floor() {
   <g>
     for i, railing in game.yard.railings key i { <Shadow railing={railing}/> }
+    if game.chalk is some(flown) { <Chalk flown={flown}/> }
     if game.trail is some(flown) { <Trail flown={flown}/> }
     <Arrow aimed={game.aimed}/>
   </g>
@@ -41,16 +42,17 @@ view Floor() {
 // The railings from back to front, with the ball just before the first one that it's behind.
 view Uprights() {
   live ball = game.visit.ball_position()
+  live is_ghost = game.visit.playing?.activity == :watching
   live cover = game.yard.railings.find_where(railing => picture.is_in_front(railing, @ball))
 
   <g>
     for i, railing in game.yard.railings key i {
-      if @cover == i { <Ball at={@ball}/> }
+      if @cover == i { <Ball at={@ball} is_ghost={@is_ghost}/> }
       chime = game.chime_in(i, railing.note)
 
       // A new key starts the animations again.
       <Ironwork key={chime?.id else 0} railing={railing} ringing={chime?.force}/>
     }
-    if @cover is none { <Ball at={@ball}/> }
+    if @cover is none { <Ball at={@ball} is_ghost={@is_ghost}/> }
   </g>
 }
