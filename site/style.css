@@ -27,6 +27,8 @@
   --card-foreground: var(--cream);
   --popover-foreground: var(--cream);
   --muted-foreground: var(--dim);
+  --primary-text: var(--lamp);
+  --destructive: #ff9090;
 }
 
 h1, h2 { font-family: var(--font-heading); font-weight: 600 }
@@ -54,3 +56,5 @@ h2 { font-size: 1.35rem; line-height: 1.15 }
   font-size: 0.9rem;
   font-weight: 700;
 }
+
+dialog header { display: flex; align-items: center; justify-content: space-between }

@@ -1,16 +1,22 @@
 // The page's state, and what a player can do to it.
+import router
+import storage
 import ./aim { Aim }
 import ./courtyard
 import ./flight { Force, Strike }
-import ./levels
+import ./levels { Number }
 import ./notes { Note }
+import ./progress { Best, Progress }
 import ./round { Round }
 import ./speaker { Speaker }
 
 // A note that's still ringing. If no railing was struck, all that are tuned to it ring in sympathy.
 pub data Chime { key id: Int, note: Note, force: Force, railing: Int? }
 
-pub var visit = Round(levels.build(1))
+live saved = storage.slot("progress", Progress {})
+pub live saved_progress = @saved.value
+
+pub var visit = Round(levels.build(requested_number()))
 pub var aimed = Aim {}
 pub var chimes = List<Chime>()
 var notes_sounded = 0
@@ -27,6 +33,32 @@ pub live outcome = if @is_throwing { none } else { @visit.latest }
 // The latest note that's ringing in this railing.
 pub fn chime_in(railing: Int, note: Note) -> Chime? {
   @chimes.last_where(chime => chime.note == note and (chime.railing else railing) == railing)
+}
+
+// The address names the courtyard, so that it can be sent to a friend.
+fn requested_number() -> Number {
+  Number.of(router.query("yard")?.to_int() else 0) else @saved_progress.first_unsolved()
+}
+
+task follow_address {
+  restart on router.url
+
+  number = requested_number()
+  enter(number)
+  router.replace("?yard={number}")
+}
+
+fn enter(number: Number) {
+  if number == @level.number { return }
+  @visit = Round(levels.build(number))
+  @aimed = Aim {}
+  @chimes.clear()
+}
+
+pub fn go_to(number: Number) {
+  enter(number)
+  router.push("?yard={number}")
+  listen()
 }
 
 pub fn set_aim(to: Aim) { @aimed = to }
@@ -81,8 +113,15 @@ action show_chime(chime: Chime) {
 fn advance(time: Duration) {
   // The phrase mustn't give away which railings played it.
   is_unseen = @visit.playing?.activity == :listening
+  was_throwing = @is_throwing
   for strike in @visit.advance(time) {
     sound(strike.note, strike.force, railing: if is_unseen { none } else { strike.railing })
+  }
+
+  if was_throwing and @outcome is some(attempt) {
+    percent = attempt.score.percent
+    best = Best { number: @level.number, percent, has_star: percent == 100 and @visit.hints == 0 }
+    @saved.change(it => it.record(best))
   }
 }
 

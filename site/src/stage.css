@@ -8,3 +8,14 @@
 }
 
 .yard { position: absolute; inset: 0; width: 100%; cursor: crosshair; touch-action: none; will-change: transform }
+
+.next {
+  position: absolute;
+  top: 1.2cqw;
+  right: 1.2cqw;
+  box-shadow: 0 4px 18px #0008;
+  font-weight: 700;
+  animation: arrive 0.5s ease-out;
+}
+
+@keyframes arrive { from { opacity: 0 } }

@@ -1,8 +1,10 @@
 // The picture of the courtyard. The scenery has an <svg> of its own, so that the browser needn't
 // paint it again each time the ball moves.
+import icons { Icon }
 import ./dragging
 import ./game
 import ./ironwork { Ironwork, Shadow }
+import ./levels
 import ./marks { Arrow, Ball, Chalk, Spots, Trail }
 import ./picture
 import ./scenery { Scenery }
@@ -27,6 +29,11 @@ pub view Stage() {
       <Uprights/>
       if game.trail is some(flown) { <Spots flown={flown}/> }
     </svg>
+    if game.outcome?.score.percent == 100 {
+      <button class="primary next" on.click={game.go_to(levels.after(game.level.number))}>
+        "Next courtyard" <Icon name={icons.arrow_right}/>
+      </button>
+    }
   </div>
 }
 

@@ -1,0 +1,41 @@
+// What's remembered of each courtyard between visits.
+import json { Json }
+import ./levels { Number }
+import ./scoring { Percent }
+
+// A star is for a perfect throw, on a visit when no hint had been taken.
+pub data Best { number: Number, percent: Percent, has_star: Bool }
+pub Best is Json
+
+pub data Progress { bests: List<Best> = [] }
+pub Progress is Json
+
+pub fn Progress.best(self, number: Number) -> Best? {
+  @bests.first_where(best => best.number == number)
+}
+
+pub fn Progress.record(edit self, throw: Best) {
+  // A worse throw never takes away a score or a star.
+  claim every i, before in old @bests {
+    @bests.get(i) is some(now)
+      and now.number == before.number
+      and now.percent >= before.percent
+      and (now.has_star or not before.has_star)
+  }
+
+  if @bests.find_where(best => best.number == throw.number) is some(i) {
+    edit best = @bests[i]
+    best.percent = max(best.percent, throw.percent)
+    best.has_star = best.has_star or throw.has_star
+  } else {
+    @bests.push(throw)
+  }
+}
+
+pub fn Progress.first_unsolved(self) -> Number {
+  for number in 1..levels.last_number {
+    if @best(number)?.percent != 100 { return number }
+  }
+
+  levels.last_number
+}

@@ -1,0 +1,79 @@
+import test_tabs { BrowserTab, css, open_tab, wait }
+import ./player { Earpiece, aim_at, heard, shown_aim, throw_at }
+import ./speaker { Speaker }
+
+with test_tabs, Speaker = Earpiece {}
+
+fn heading(tab: BrowserTab) -> Text { tab.texts(css(".phrase hgroup > *")).join(": ") }
+
+fn bests(tab: BrowserTab) -> List<Text> {
+  tab.click("Songbook")
+  shown = tab.texts(css(".best"))
+  tab.click("Close")
+  shown
+}
+
+test "a perfect throw leads on to the next courtyard, which starts afresh and plays its tune" {
+  tab = open_tab("/")
+  tab.click("Hint")
+  throw_at(tab, 57, 64)
+  tab.click("Next courtyard")
+  wait(4s)
+  expect heading(tab) == "Courtyard 2: Kumbaya" and tab.address() == "/?yard=2"
+  expect heard() == [:e, :d, :c, :f, :a, :high_c]
+  expect shown_aim(tab) == ["straight", "50"]
+  expect tab.count(css(".trail, .chalk, .percent, .next")) == 0
+  tab.back()
+  expect heading(tab) == "Courtyard 1: Three Blind Mice"
+}
+
+test "the best score is kept, and a later visit starts at the first tune that's left" {
+  tab = open_tab("/")
+  expect bests(tab).is_empty()
+  throw_at(tab, 50, 64)
+  expect bests(tab) == ["75%"] and not tab.is_visible("Next courtyard")
+  throw_at(tab, 57, 64)
+  throw_at(tab, 0, 64)
+  later = open_tab("/")
+  expect heading(later) == "Courtyard 2: Kumbaya" and bests(later) == ["★ 100%"]
+}
+
+test "there's no star after help" {
+  tab = open_tab("/")
+  tab.click(each("Hint", "Show me"))
+  wait(4s)
+  expect bests(tab).is_empty()
+  throw_at(tab, 57, 64)
+  expect bests(tab) == ["100%"]
+}
+
+test "a throw that's left in the air isn't heard or scored in the next courtyard" {
+  tab = open_tab("/")
+  aim_at(tab, 57, 64)
+  tab.click("Throw")
+  wait(700ms)
+  tab.click("Songbook")
+  tab.click(css(".tune:nth-child(4)"))
+  wait(9s)
+  expect heading(tab) == "Courtyard 4: When the Saints"
+  expect heard() == [:e, :c, :e, :f, :g] and bests(tab).is_empty()
+}
+
+test "a made-up tune can be sent to a friend, and its recorded throw plays it there" {
+  tab = open_tab("/")
+  tab.click("Songbook")
+  tab.click("Make me up a tune")
+  number = tab.address().strip_prefix("/?yard=")?.to_int() else panic("the address has no number")
+  expect number > 12
+
+  level = levels.build(number)
+  friend = open_tab(tab.address(), browser: "phone")
+  expect heading(friend) == heading(tab)
+  throw_at(friend, level.puzzle.solution.turn, level.puzzle.solution.power)
+  expect friend.texts(css(".struck")) == tab.texts(css(".note"))
+}
+
+test "an address that names no courtyard opens the first" {
+  tab = open_tab(each("/?yard=0", "/?yard=10000", "/?yard=mice"))
+  expect heading(tab) == "Courtyard 1: Three Blind Mice" and tab.address() == "/?yard=1"
+}
