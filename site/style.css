@@ -31,9 +31,11 @@
   --destructive: #ff9090;
 }
 
-h1, h2 { font-family: var(--font-heading); font-weight: 600 }
+h1, h2 { margin: 0; font-family: var(--font-heading); font-weight: 600 }
 h2 { font-size: 1.35rem; line-height: 1.15 }
 [aria-disabled="true"] { opacity: 0.5; cursor: default }
+
+.eyebrow { margin: 0; color: var(--lamp); font-size: 0.7rem; letter-spacing: 0.1em; text-transform: uppercase }
 
 .panel {
   display: grid;

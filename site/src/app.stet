@@ -2,6 +2,7 @@ import icons { Icon }
 import widgets/tooltips { Tooltips }
 import ./controls { Controls }
 import ./dragging
+import ./help { Help }
 import ./keys
 import ./phrase { Phrase }
 import ./songbook { Songbook }
@@ -13,6 +14,7 @@ with Speaker = Synthesizer {}
 
 view Page() {
   var shows_songbook = false
+  var shows_help = false
 
   <main
     class="dark"
@@ -20,8 +22,16 @@ view Page() {
   >
     <header>
       <h1>"A Tune off the Railings"</h1>
-      <button class="ghost" on.click={@shows_songbook = true}>
-        <Icon name={icons.book_open}/>"Songbook"
+      <button class="ghost" aria-label="Songbook" on.click={@shows_songbook = true}>
+        <Icon name={icons.book_open}/><span class="wide-only">"Songbook"</span>
+      </button>
+      <button
+        class="icon ghost"
+        aria-label="How to play"
+        data-tip="How to play"
+        on.click={@shows_help = true}
+      >
+        <Icon name={icons.circle_question_mark}/>
       </button>
     </header>
     <Stage/>
@@ -31,6 +41,7 @@ view Page() {
       <Verdict/>
     </aside>
     if @shows_songbook { <Songbook on.close={@shows_songbook = false}/> }
+    if @shows_help { <Help on.close={@shows_help = false}/> }
     <Tooltips/>
   </main>
 }

@@ -1,6 +1,7 @@
-import test_tabs { css, open_tab }
+import test_tabs { css, open_tab, wait }
+import ./player { Earpiece, heard, throw_at }
 
-with test_tabs
+with test_tabs, Speaker = Earpiece {}
 
 test "the first courtyard shows its railings from back to front, and its gale" {
   tab = open_tab("/")
@@ -17,4 +18,35 @@ test "a railing is drawn where it stands, and its bars are drawn to their length
   low = tab.attribute(css(".railing:nth-of-type(3) .bars"), "d") else ""
   expect high.starts_with("M222.8,289.4 l0.0,-56.0 ")
   expect low.starts_with("M791.5,391.6 l0.0,-79.2 ")
+}
+
+test "the welcome plays the tune, and then stays away" {
+  tab = open_tab("/")
+  tab.click("Hear the tune")
+  wait(5s)
+  expect heard() == [:e, :d, :c] and not tab.is_visible("Hear the tune")
+}
+
+test "keys don't reach the courtyard while the help is open" {
+  tab = open_tab("/")
+  tab.click("How to play")
+  tab.press("t")
+  tab.press("escape")
+  expect tab.count(css("dialog, .trail")) == 0
+  tab.press("t")
+  expect tab.count(css(".trail")) == 1
+}
+
+test "the longest tune and its result fit a phone" {
+  set_time_limit(120s)
+  tab = open_tab("/?yard=10")
+  tab.resize(360, 740)
+  tab.set_frame_rate(10)
+  throw_at(tab, 132, 55)
+  expect tab.count(css(".struck")) == 7 and not tab.overflows_horizontally(css("html"))
+}
+
+test "random play doesn't break the page" {
+  set_time_limit(120s)
+  open_tab("/").run_random_steps(40)
 }

@@ -25,6 +25,7 @@ pub live level = @visit.level
 pub live yard = @level.puzzle.yard
 pub live trail = @visit.trail()
 pub live chalk = @visit.chalk()
+pub live has_begun = @notes_sounded > 0 or @visit.throws > 0 or @visit.playing is not none
 pub live is_throwing = @visit.is_throwing()
 
 // The last throw's result is put away while the next is in the air.

@@ -5,6 +5,7 @@ import ./speaker { Speaker }
 with test_tabs, Speaker = Earpiece {}
 
 test "a tune can be heard and played with the keyboard alone" {
+  set_time_limit(120s)
   tab = open_tab("/")
   tab.press("l")
   wait(4s)

@@ -15,3 +15,9 @@ polyline { fill: none; stroke-linecap: round; stroke-linejoin: round }
 .chalk { stroke: #fff; stroke-width: 3.5; stroke-linecap: round }
 .chalk polyline { stroke-dasharray: 16 7 9 7 }
 .phantom .rubber { fill: #f4f7ff; stroke: #6c6a9c }
+
+@media (width < 40rem) {
+  .ball > *, .spot > * { scale: 1.4 }
+  .shaft, .chalk { stroke-width: 6 }
+  .trail { stroke-width: 7; stroke-dasharray: 0 14 }
+}

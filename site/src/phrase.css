@@ -1,7 +1,6 @@
 footer { display: flex; gap: 0.25rem }
 footer button { flex: auto }
-hgroup { display: grid; gap: 0; text-align: center }
-hgroup p { color: var(--lamp); font-size: 0.7rem; letter-spacing: 0.1em; text-transform: uppercase }
+hgroup { display: grid; gap: 0; margin-bottom: 0.2rem; text-align: center }
 
 /* The bars stand on one rail, each at its true length. */
 .notes { display: flex; align-items: end; justify-content: center; height: 4.2rem; border-bottom: 3px solid #57517c }

@@ -12,7 +12,7 @@ pub view Phrase() {
 
   <section class="panel phrase" aria-label="The tune">
     <hgroup>
-      <p>"Courtyard {game.level.number}"</p>
+      <p class="eyebrow">"Courtyard {game.level.number}"</p>
       <h2>{game.level.title}</h2>
     </hgroup>
     <div class="notes">

@@ -3,7 +3,7 @@
   container-type: inline-size;
   overflow: clip;
   border-radius: 14px;
-  box-shadow: 0 0 0 1px var(--edge), 0 20px 60px #0007;
+  box-shadow: 0 0 0 1px var(--edge);
   user-select: none;
 }
 

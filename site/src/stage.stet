@@ -3,6 +3,7 @@
 import icons { Icon }
 import ./dragging
 import ./game
+import ./help { Welcome }
 import ./ironwork { Ironwork, Shadow }
 import ./levels
 import ./marks { Arrow, Ball, Chalk, Spots, Trail }
@@ -29,6 +30,7 @@ pub view Stage() {
       <Uprights/>
       if game.trail is some(flown) { <Spots flown={flown}/> }
     </svg>
+    if not game.has_begun { <Welcome/> }
     if game.outcome?.score.percent == 100 {
       <button class="primary next" on.click={game.go_to(levels.after(game.level.number))}>
         "Next courtyard" <Icon name={icons.arrow_right}/>

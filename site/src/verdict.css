@@ -1,7 +1,7 @@
-.verdict { align-content: center; min-height: 10.5rem }
+.verdict { align-content: center; min-height: 11rem }
 .summary { display: flex; align-items: center; justify-content: space-between; gap: 0.5rem }
 .summary > p { flex: 1; text-align: center }
-p { margin: 0; color: var(--dim) }
+.summary > p, .tally { margin: 0; color: var(--dim) }
 .percent { color: var(--lamp); font: 600 2.2rem / 1 var(--font-heading) }
 
 .line-up { display: flex; align-items: start; gap: 0.3rem }

@@ -9,6 +9,7 @@ pub view Verdict() {
     <div class="summary" role="status">
       if game.outcome is some(attempt) {
         <div>
+          <p class="eyebrow">"Throw {game.visit.throws}"</p>
           <h2>{headline(attempt)}</h2>
           <p class="tally">{tally(attempt.score)}</p>
         </div>

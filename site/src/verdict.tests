@@ -37,6 +37,7 @@ test "missing notes and wrong ones are marked" {
   throw_at(tab, 43, 64)
   expect rows(tab)
     == ["E D C", "E D E", "right right wrong", "One note off / 2 right, 1 wrong / 66%"]
+  expect tab.is_visible("Throw 2")
 }
 
 test "a throw that strikes nothing scores nothing" {

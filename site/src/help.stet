@@ -1,0 +1,47 @@
+// What a new player is told.
+import icons { Icon }
+import widgets/dialog { Dialog }
+import widgets/shortcuts
+import ./game
+import ./keys
+
+// A browser won't play the tune until something is pressed, so this asks for that press.
+pub view Welcome() {
+  <div class="welcome">
+    <p>
+      <strong>"One ball. Make its ricochets play the tune."</strong>
+      " Drag in the courtyard to aim, allow for the gale, and let go."
+    </p>
+    <button class="primary" on.click={game.listen()}>
+      <Icon name={icons.volume_2}/>"Hear the tune"
+    </button>
+  </div>
+}
+
+pub view Help(on.close) {
+  <Dialog class="help" aria-label="How to play" on.close={on.close()}>
+    <header>
+      <h2>"How to play"</h2>
+      <button class="icon ghost" aria-label="Close" on.click={on.close()}>
+        <Icon name={icons.x}/>
+      </button>
+    </header>
+    <p>
+      <strong>"Listen."</strong>
+      " The tune is a recording of one throw in this courtyard and this gale, so it can always be"
+      " played. A railing with longer bars rings lower, and a harder hit rings brighter."
+    </p>
+    <p>
+      <strong>"Throw."</strong>
+      " Drag the arrow and let go, or press Escape to think again. The ball skims the ground, so aim"
+      " at a railing’s foot. The arrow is straight, but the ball bends the way the leaves blow."
+      " When you’re close, use the sliders."
+    </p>
+    <p>
+      <strong>"Compare."</strong>
+      " Each wrong, missing or extra note costs one note’s share of the score, and leaves the"
+      " others as they were."
+    </p>
+    <shortcuts.Sheet commands={keys.commands}/>
+  </Dialog>
+}
