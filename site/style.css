@@ -14,8 +14,8 @@
   --iron: #1d1a2b;
 }
 
-/* The look's buttons and dialogs take the colors of the dusk. */
-:root {
+/* The look's buttons and dialogs take the colors of the dusk. The page is always dark. */
+:root:has(.dark) {
   --background: var(--night);
   --card: var(--panel);
   --popover: var(--panel);
@@ -27,8 +27,6 @@
   --card-foreground: var(--cream);
   --popover-foreground: var(--cream);
   --muted-foreground: var(--dim);
-  --primary-text: var(--lamp);
-  --destructive: #ff9090;
 }
 
 h1, h2 { margin: 0; font-family: var(--font-heading); font-weight: 600 }

@@ -11,7 +11,7 @@ main {
 
 header { grid-column: 1 / -1; display: flex; align-items: center; gap: 0.25rem }
 h1 { margin-inline-end: auto; font-size: clamp(1.1rem, 4.6vw, 1.8rem) }
-aside { display: grid; grid-template-rows: auto auto 1fr; gap: 0.75rem; min-height: min(100%, 40rem) }
+aside { display: grid; grid-template-rows: auto auto 1fr; gap: 0.75rem; min-height: min(100%, 46rem) }
 
 @media (width < 52rem) {
   main { grid-template-columns: minmax(0, 1fr); align-content: start; padding: 0.5rem; gap: 0.5rem }

@@ -21,7 +21,7 @@ ol {
 li { margin: 0; border-radius: 8px; background: color-mix(in srgb, var(--tone) 13%, transparent) }
 li small { color: var(--tone); font-size: 0.65rem; letter-spacing: -0.02em }
 .right { --tone: #7fe3a5 }
-.wrong { --tone: var(--destructive) }
+.wrong { --tone: #ff9090 }
 .missing { --tone: var(--dim) }
 .extra { --tone: var(--lamp) }
 .disc.gap { border: 1.5px dashed #6b6590; background: none; color: var(--dim) }
