@@ -11,13 +11,18 @@ pub type Number = Int where 1 <= it <= last_number
 
 pub data Level { number: Number, title: Text, puzzle: Puzzle }
 
+// Some rhythms hardly fit in a courtyard, so a made-up tune is swapped after this many attempts.
+const attempts_per_tune = 1000
+
 pub fn build(number: Number) -> Level {
   var rng = random.new(number)
-  tune = if number <= songbook.size { songbook[number - 1] } else { tunes.improvise(edit rng) }
   decoys = min(1 + number, 5)
   loop {
-    if layout.attempt(tune, decoys, edit rng) is some(made) {
-      return Level { number, title: tune.title, puzzle: made }
+    tune = if number <= songbook.size { songbook[number - 1] } else { tunes.improvise(edit rng) }
+    for _ in 0..attempts_per_tune {
+      if layout.attempt(tune, decoys, edit rng) is some(made) {
+        return Level { number, title: tune.title, puzzle: made }
+      }
     }
   }
 }

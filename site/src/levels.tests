@@ -16,6 +16,15 @@ test "each tune in the songbook has a courtyard, where it takes the gale and som
   }
 }
 
+test "the recorded throws keep the songbook's rhythms, to within a twentieth of a second" {
+  for i, tune in songbook {
+    strikes = build(i + 1).puzzle.recording.strikes
+    for j, gap in tune.gaps {
+      expect ((strikes[j + 1].tick - strikes[j].tick) * 100 / 240 - gap).abs() < 5
+    }
+  }
+}
+
 test "any number gives a courtyard that's fair, and the same one each time" (number: Number) {
   set_time_limit(120s)
   level = build(number)
