@@ -15,6 +15,12 @@ pub fn Progress.best(self, number: Number) -> Best? {
 }
 
 pub fn Progress.record(edit self, throw: Best) {
+  claim any now in @bests {
+    now.number == throw.number
+      and now.percent >= throw.percent
+      and (now.has_star or not throw.has_star)
+  }
+
   // A worse throw never takes away a score or a star.
   claim every i, before in old @bests {
     @bests.get(i) is some(now)

@@ -100,6 +100,21 @@ pub fn Round.chalk(self) -> Flight? {
 
 // Lets time pass, and returns the strikes to sound. A throw is scored when it ends.
 pub fn Round.advance(edit self, time: Duration) -> List<Strike> {
+  // What's returned carries on from what has been sounded, and nothing ends with a strike unheard.
+  claim match (old @playing, @playing) {
+    (some(before), some(after)) => before.playback.sounded() + result == after.playback.sounded()
+    (some(before), none) => before.playback.sounded() + result == before.playback.flown.strikes
+    (none, _) => result.is_empty()
+  }
+
+  claim if old @playing is some(before)
+      and before.activity is :throwing(thrown)
+      and @playing is none {
+    @latest?.aimed == thrown
+  } else {
+    identical(@latest, old @latest)
+  }
+
   edit now = @playing else return []
   due = now.playback.advance(time)
   if now.activity == :watching { @hints = max(@hints, now.playback.sounded().size) }
