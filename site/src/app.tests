@@ -8,6 +8,7 @@ test "the first courtyard shows its railings from back to front, and its gale" {
   expect tab.texts(css(".railing")) == ["B", "C′", "C", "E", "D"]
   expect tab.texts(css(".vane")) == ["43 mph gale blowing toward you and left"]
   expect tab.attribute(css(".vane path"), "transform") == "scale(1 0.74) rotate(210)"
+  expect tab.count(css(`.sheet[style*="--heading: 210deg"]`)) == 1
 }
 
 test "a railing is drawn where it stands, and its bars are drawn to their length" {

@@ -40,3 +40,12 @@ test "a thrown ball leaves a trail that numbers its strikes, and then comes back
   expect tab.attribute(css(".spot", text: "1"), "transform") == "translate(665.7,498.0)"
   expect (tab.attribute(css(".trail"), "points") else "").contains(" 665.7,498.0 ")
 }
+
+test "the ball is drawn behind a railing that it's behind" {
+  tab = open_tab("/")
+  expect tab.count(css(".ball + .railing")) == 0
+  aim_at(tab, 57, 64)
+  tab.click("Throw")
+  wait(1100ms)
+  expect tab.texts(css(".ball + .railing")) == ["D"]
+}

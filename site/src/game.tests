@@ -57,3 +57,15 @@ test "a note of the phrase can be heard by itself" {
   tab.click("Note 2, D")
   expect heard() == [:d] and tab.texts(css(".ringing")) == ["D"]
 }
+
+test "the phrase rings every railing of a note, and a strike rings only the one that's struck" {
+  tab = open_tab("/?yard=10")
+  tab.click("Listen")
+  wait(1100ms)
+  expect heard() == [:c] and tab.texts(css(".ringing")) == ["C", "C"]
+  wait(9s)
+  aim_at(tab, 132, 55)
+  tab.click("Throw")
+  wait(1100ms)
+  expect tab.texts(css(".ringing")) == ["C"]
+}

@@ -29,3 +29,9 @@ test "Show me makes the recorded throw, which isn't scored" {
   expect heard() == [:e, :d, :c] and tab.count(css(".chalk path")) == 3
   expect tab.count(css(".phantom, .percent")) == 0
 }
+
+test "the phrase's bars have their notes' lengths" {
+  tab = open_tab("/")
+  expect tab.texts(css(`.note[style*="--length: 1069"]`)) == ["E"]
+  expect tab.texts(css(`.note[style*="--length: 1200"]`)) == ["C"]
+}

@@ -77,3 +77,11 @@ test "an address that names no courtyard opens the first" {
   tab = open_tab(each("/?yard=0", "/?yard=10000", "/?yard=mice"))
   expect heading(tab) == "Courtyard 1: Three Blind Mice" and tab.address() == "/?yard=1"
 }
+
+test "two tabs that throw at once each save the score of their own courtyard" {
+  (first, second) = (open_tab("/?yard=1"), open_tab("/?yard=2"))
+  aim_at(first, 50, 64)
+  first.click("Throw")
+  throw_at(second, -46, 82)
+  expect bests(first) == ["75%", "★ 100%"] and bests(second) == bests(first)
+}

@@ -55,3 +55,10 @@ test "the last result is put away while the next ball is in the air" {
   wait(1s)
   expect rows(tab) == ["", "", "", ""] and tab.is_visible("The neighbors are listening…")
 }
+
+test "a throw with none of the tune in it isn't told that it had some" {
+  tab = open_tab("/")
+  throw_at(tab, -45, 64)
+  expect rows(tab)
+    == ["E D C", "C′ – –", "wrong missing missing", "A tune of your own / 1 wrong, 2 missing / 0%"]
+}
