@@ -60,7 +60,11 @@ pub fn Round.trail(self) -> Flight? {
 
 // There's only one ball, so this does nothing until it's back.
 pub fn Round.throw(edit self, aimed: Aim) {
-  claim if old @is_throwing() { identical(self, old self) }
+  claim if old @is_throwing() {
+    identical(self, old self)
+  } else {
+    @playing is some(now) and now.activity == :throwing(aimed) and now.playback.sounded().is_empty()
+  }
 
   if @is_throwing() { return }
   flown = flight.throw(@level.puzzle.yard, aimed)

@@ -52,9 +52,9 @@ pub fn line_up(phrase: [Note], struck: [Note]) -> List<Column> {
     fewest_edits.no_line_up_is_closer(other)
   }
 
-  // row[j] is the best line-up of the phrase so far with the first j notes that were struck.
   var row = first_row(struck)
   for i in 0..phrase.size {
+    // row[j] is the best line-up of the phrase so far with the first j notes that were struck.
     invariant is_best_row(row, phrase[..i], struck)
 
     row = next_row(row, phrase[..i + 1], struck)
