@@ -2,15 +2,22 @@ import icons { Icon }
 import widgets/tooltips { Tooltips }
 import ./controls { Controls }
 import ./dragging
+import ./game
 import ./help { Help }
 import ./keys
 import ./phrase { Phrase }
+import ./round { Round }
 import ./songbook { Songbook }
 import ./speaker { Speaker, Synthesizer }
 import ./stage { Stage }
 import ./verdict { Verdict }
 
 with Speaker = Synthesizer {}
+
+// No handler can start something playing without going through a function that wakes the speaker.
+claim never uses Round.throw except [game.throw]
+claim never uses Round.listen except [game.listen]
+claim never uses Round.watch except [game.watch]
 
 view Page() {
   var shows_songbook = false

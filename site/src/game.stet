@@ -66,17 +66,24 @@ pub fn set_aim(to: Aim) { @aimed = to }
 
 pub fn nudge(turn: Int = 0, power: Int = 0) { @aimed = @aimed.nudged(turn: turn, power: power) }
 
+// Any of these three can be a player's first press, so each has to wake the speaker.
 pub fn throw() {
+  claim Speaker.wake called and Round.throw called
+
   Speaker.wake()
   @visit.throw(@aimed)
 }
 
 pub fn listen() {
+  claim Speaker.wake called and Round.listen called
+
   Speaker.wake()
   @visit.listen()
 }
 
 pub fn watch() {
+  claim Speaker.wake called and Round.watch called
+
   Speaker.wake()
   @visit.watch()
 }
@@ -86,6 +93,8 @@ pub fn take_hint() { @visit.take_hint() }
 // Sounds one note of the phrase. That has to wait while anything else plays, or it would be taken
 // for a strike.
 pub fn try_note(note: Note) {
+  claim before Speaker.clang() { Speaker.wake called }
+
   if @visit.playing is not none { return }
   Speaker.wake()
   sound(note, 55, railing: none)

@@ -16,6 +16,13 @@ test "Listen plays the phrase in its rhythm, and lights each note and its railin
   expect heard() == [:e, :d, :c] and tab.count(css(".sounding, .ringing, .trail")) == 0
 }
 
+test "whichever press comes first wakes the speaker, while that press is being handled" {
+  tab = open_tab("/")
+  expect Speaker.wake.calls.is_empty()
+  tab.click(each("Hear the tune", "Listen", "Throw", "Show me", "Note 1, E"))
+  expect Speaker.wake.calls.size == 1
+}
+
 test "each strike sounds once, at its own force, on a fast screen or a slow one" {
   tab = open_tab("/")
   tab.set_frame_rate(each(5, 60, 144))

@@ -12,7 +12,11 @@ pub Earpiece is Speaker {
   fn clang(self, _note: Note, _force: Force, _pan: F64) {}
 }
 
-pub fn heard() -> List<Note> { Speaker.clang.calls.map(call => call.args.note) }
+pub fn heard() -> List<Note> {
+  // The real speaker makes no sound unless it has been woken.
+  if Speaker.wake.calls.is_empty() { return [] }
+  Speaker.clang.calls.map(call => call.args.note)
+}
 
 pub fn aim_at(tab: BrowserTab, turn: Int, power: Int) {
   tab.type("Direction", "{turn}")
