@@ -6,14 +6,14 @@ pub type Playback { pub readonly flown: Flight, pub readonly elapsed: Duration, 
   claim @handed_over <= @flown.strikes.size
 
 pub fn Playback.new(flown: Flight) -> Playback {
-  claim result.sounded().is_empty() and identical(result.flown, flown)
+  claim result.sounded().is_empty() and result.elapsed == 0s and identical(result.flown, flown)
 
   Playback { flown, elapsed: 0s, handed_over: 0 }
 }
 
 // Returns the strikes to sound now. However time is cut into frames, each is returned just once.
 pub fn Playback.advance(edit self, time: Duration) -> List<Strike> {
-  claim identical(@flown, old @flown)
+  claim identical(@flown, old @flown) and @elapsed == old @elapsed + time
   claim @sounded() == old @sounded() + result
 
   // No strike is early, and the next one isn't due yet.
@@ -38,7 +38,7 @@ pub fn Playback.sounded(self) -> [Strike] { @flown.strikes[..@handed_over] }
 pub fn Playback.trail(self) -> [Point] { @flown.path[..min(@tick() + 1, @flown.path.size)] }
 
 pub fn Playback.is_over(self) -> Bool {
-  claim if result { @sounded() == @flown.strikes }
+  claim result == (@sounded() == @flown.strikes and @tick() >= @flown.path.size)
 
   @handed_over == @flown.strikes.size and @tick() >= @flown.path.size
 }

@@ -39,6 +39,14 @@ pub fn Round.new(level: Level) -> Round { Round { level } }
 
 pub fn Round.is_throwing(self) -> Bool { @playing is some(now) and now.activity is :throwing(_) }
 
+// This is playing from its beginning. The type's claims say which throw that is.
+spec fn Round.has_just_started(self, activity: Activity) -> Bool {
+  @playing is some(now)
+    and now.activity == activity
+    and now.playback.elapsed == 0s
+    and now.playback.sounded().is_empty()
+}
+
 pub fn Round.ball_position(self) -> Point {
   if @playing is some(now)
       and now.activity != :listening
@@ -63,7 +71,8 @@ pub fn Round.throw(edit self, aimed: Aim) {
   claim if old @is_throwing() {
     identical(self, old self)
   } else {
-    @playing is some(now) and now.activity == :throwing(aimed) and now.playback.sounded().is_empty()
+    @has_just_started(:throwing(aimed))
+      and identical(self, Round { ..old self, playing: @playing, throws: old @throws + 1 })
   }
 
   if @is_throwing() { return }
@@ -74,7 +83,11 @@ pub fn Round.throw(edit self, aimed: Aim) {
 
 // Plays the phrase from its start. It never cuts a throw short.
 pub fn Round.listen(edit self) {
-  claim if old @is_throwing() { identical(self, old self) }
+  claim if old @is_throwing() {
+    identical(self, old self)
+  } else {
+    @has_just_started(:listening) and identical(self, Round { ..old self, playing: @playing })
+  }
 
   if @is_throwing() { return }
   @playing = Performance { activity: :listening, playback: Playback(@level.puzzle.recording) }
@@ -82,7 +95,12 @@ pub fn Round.listen(edit self) {
 
 // Makes the recorded throw for the player to see. It's chalked as it goes, and isn't scored.
 pub fn Round.watch(edit self) {
-  claim if old @is_throwing() { identical(self, old self) }
+  claim if old @is_throwing() {
+    identical(self, old self)
+  } else {
+    @has_just_started(:watching)
+      and identical(self, Round { ..old self, playing: @playing, hints: max(old @hints, 1) })
+  }
 
   if @is_throwing() { return }
   @playing = Performance { activity: :watching, playback: Playback(@level.puzzle.recording) }
@@ -92,6 +110,9 @@ pub fn Round.watch(edit self) {
 pub fn Round.has_more_hints(self) -> Bool { @hints < @level.puzzle.recording.strikes.size }
 
 pub fn Round.take_hint(edit self) {
+  spec legs = (old @level).puzzle.recording.strikes.size
+  claim identical(self, Round { ..old self, hints: min(old @hints + 1, legs) })
+
   if @has_more_hints() { @hints += 1 }
 }
 
@@ -118,6 +139,23 @@ pub fn Round.advance(edit self, time: Duration) -> List<Strike> {
   } else {
     identical(@latest, old @latest)
   }
+
+  // What's still playing has moved on by just that much time, and its path hasn't run out.
+  claim if @playing is some(after) {
+    old @playing is some(before)
+      and after.activity == before.activity
+      and after.playback.elapsed == before.playback.elapsed + time
+      and after.playback.tick() < after.playback.flown.path.size
+  }
+
+  // Help is never forgotten, and only watching counts as more of it.
+  claim if old @playing?.activity == :watching {
+    @hints >= old @hints
+  } else {
+    @hints == old @hints
+  }
+
+  claim identical(@level, old @level) and @throws == old @throws
 
   edit now = @playing else return []
   due = now.playback.advance(time)

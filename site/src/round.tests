@@ -37,3 +37,12 @@ test "a throw interrupts the phrase, and nothing interrupts a throw" {
   expect play_out(edit visit) == [:e, :d, :c]
   expect visit.latest?.score.percent == 100 and visit.throws == 1
 }
+
+test "Listen and Show me start the recording again, even when it's half played" {
+  var visit = Round(mice)
+  if each(true, false) { visit.listen() } else { visit.watch() }
+  expect visit.advance(800ms).size == 1
+  if each(true, false) { visit.listen() } else { visit.watch() }
+  expect visit.advance(500ms).is_empty()
+  expect play_out(edit visit) == [:e, :d, :c]
+}
