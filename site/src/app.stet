@@ -19,6 +19,10 @@ claim never uses Round.throw except [game.throw]
 claim never uses Round.listen except [game.listen]
 claim never uses Round.watch except [game.watch]
 
+// Nothing else can take a strike before it's sounded, or make a sound that passes for one.
+claim never uses Round.advance except [game.play_on]
+claim never uses Speaker.clang except [game.play_on, game.try_note]
+
 view Page() {
   var shows_songbook = false
   var shows_help = false

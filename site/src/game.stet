@@ -94,13 +94,21 @@ pub fn take_hint() { @visit.take_hint() }
 // for a strike.
 pub fn try_note(note: Note) {
   claim before Speaker.clang() { Speaker.wake called }
+  claim clangs().map(clang => clang.0) == if old @visit.playing is none { [note] } else { [] }
 
   if @visit.playing is not none { return }
   Speaker.wake()
   sound(note, 55, railing: none)
 }
 
+// The note and force of each clang that a function has asked the speaker for.
+spec fn clangs() -> [(Note, Force)] {
+  Speaker.clang.calls.map(call => (call.args.note, call.args.force))
+}
+
 fn sound(note: Note, force: Force, railing: Int?) {
+  claim clangs() == [(note, force)]
+
   pan = if railing is some(i) {
     1.4 * (@yard.railings[i].center().x / courtyard.width - 0.5)
   } else {
@@ -120,14 +128,23 @@ action show_chime(chime: Chime) {
   @chimes.retain(other => other.id != chime.id)
 }
 
-fn advance(time: Duration) {
+fn play_on(time: Duration) {
+  // The speaker gets each strike that falls due, in order, and nothing else.
+  claim Round.advance.calls.size == 1
+  claim every Round.advance() returned due {
+    clangs() == due.map(strike => (strike.note, strike.force))
+  }
+
   // The phrase mustn't give away which railings played it.
   is_unseen = @visit.playing?.activity == :listening
-  was_throwing = @is_throwing
   for strike in @visit.advance(time) {
     sound(strike.note, strike.force, railing: if is_unseen { none } else { strike.railing })
   }
+}
 
+fn advance(time: Duration) {
+  was_throwing = @is_throwing
+  play_on(time)
   if was_throwing and @outcome is some(attempt) {
     percent = attempt.score.percent
     best = Best { number: @level.number, percent, has_star: percent == 100 and @visit.hints == 0 }

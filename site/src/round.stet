@@ -37,6 +37,9 @@ pub type Round {
 
 pub fn Round.new(level: Level) -> Round { Round { level } }
 
+// A claim that reads the page's Round needs to be shown that one can exist.
+pub spec fn example() -> Round { Round(levels.build(1)) }
+
 pub fn Round.is_throwing(self) -> Bool { @playing is some(now) and now.activity is :throwing(_) }
 
 // This is playing from its beginning. The type's claims say which throw that is.
