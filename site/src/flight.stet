@@ -3,6 +3,7 @@
 import ./aim { Aim }
 import ./courtyard { Courtyard, Gale, Point, Railing }
 import ./notes { Note }
+import ./ricochets { follows_the_ball, has_every_bounce, is_a_bounce }
 
 // At this rate the fastest ball moves less than its reach in a tick, so it can't skip a railing.
 pub const ticks_per_second = 240
@@ -30,6 +31,7 @@ pub data Flight { path: List<Point>, strikes: List<Strike> }
 pub fn Flight.notes(self) -> List<Note> { @strikes.map(strike => strike.note) }
 
 pub fn throw(yard: Courtyard, aimed: Aim) -> Flight {
+  spec thrown = Ball.thrown(aimed)
   claim 1 <= result.path.size <= longest_flight
   claim every strike in result.strikes {
     0 <= strike.tick < result.path.size
@@ -39,9 +41,25 @@ pub fn throw(yard: Courtyard, aimed: Aim) -> Flight {
 
   claim every i in 1..result.strikes.size { result.strikes[i - 1].tick < result.strikes[i].tick }
 
+  // Only the gale and its bounces move the ball, until it's in the hedge or its time is up.
+  claim follows_the_ball(result.path, yard, thrown)
+  claim every tick, point in result.path {
+    (tick == result.path.size - 1) == (tick == longest_flight - 1 or not courtyard.is_inside(point))
+  }
+
+  // There's no bounce without a strike, and no strike without a bounce.
+  claim has_every_bounce(result.strikes, yard, thrown, result.path.size)
+  claim every strike in result.strikes { is_a_bounce(strike, yard, thrown) }
+
   var ball = Ball.thrown(aimed)
   var path: List<Point> = [ball.position], strikes = List<Strike>()
   while path.size < longest_flight and courtyard.is_inside(ball.position) {
+    invariant identical(ball, ricochets.leaving(yard, thrown, path.size - 1))
+    invariant follows_the_ball(path, yard, thrown)
+    invariant identical(path[path.size - 1], ball.position)
+    invariant has_every_bounce(strikes, yard, thrown, path.size)
+    invariant every strike in strikes { is_a_bounce(strike, yard, thrown) }
+
     ball.drift(yard.gale)
     if yard.railings.find_where(railing => ball.is_hitting(railing)) is some(hit) {
       force = ball.bounce_off(yard.railings[hit])
@@ -67,14 +85,31 @@ pub fn Ball.drift(edit self, gale: Gale) {
 }
 
 // A ball that has just bounced may still touch the railing, but it's moving away.
-fn Ball.is_hitting(self, railing: Railing) -> Bool {
+pub fn Ball.is_hitting(self, railing: Railing) -> Bool {
   away = @position - railing.nearest_to(@position)
   away.length_squared() < reach * reach and away.dot(@velocity) < 0.0
 }
 
+// The unit vector that points from the railing to the ball.
+fn Ball.away_from(self, railing: Railing) -> Point {
+  (@position - railing.nearest_to(@position)).normalize_or_zero()
+}
+
+pub spec fn Ball.speed_toward(self, railing: Railing) -> F64 { -@velocity.dot(@away_from(railing)) }
+
 pub fn Ball.bounce_off(edit self, railing: Railing) -> Force {
-  outward = (@position - railing.nearest_to(@position)).normalize_or_zero()
+  outward = @away_from(railing)
   impact = -@velocity.dot(outward)
   @velocity += outward * (impact + max(impact * springiness, least_rebound))
-  (100.0 * impact / hardest_impact).to_int_clamped(0, 100)
+  force_of(impact)
+}
+
+// `impact` is the ball's speed toward the railing, in centimeters a second.
+pub fn force_of(impact: F64) -> Force { (100.0 * impact / hardest_impact).to_int_clamped(0, 100) }
+
+pub proof fn faster_hits_harder(slow: F64, fast: F64) {
+  claim if slow <= fast { force_of(slow) <= force_of(fast) }
+
+  // A force is a whole number, so it takes a little more speed to be sure of a step up.
+  claim if 0.0 <= slow <= 613.0 and slow + 7.0 <= fast { force_of(slow) < force_of(fast) }
 }

@@ -32,6 +32,34 @@ test "a faster ball hits harder, and a glancing one softer" {
   expect throw(Courtyard { railings: [slanted], gale: calm }, Aim {}).strikes[0].force == 36
 }
 
+// The force of a hit that's `slant` degrees off square, on a railing that faces this way.
+fn force_at(facing: F64, slant: F64, speed: F64) -> Force {
+  center = vec2(500.0, 300.0)
+  railing = Railing.centered(:c, center, courtyard.bearing(facing + 90.0))
+  var ball = Ball {
+    position: center + courtyard.bearing(facing) * 13.0,
+    velocity: courtyard.bearing(facing + slant) * -speed,
+  }
+
+  expect ball.is_hitting(railing)
+  force = ball.bounce_off(railing)
+  expect not ball.is_hitting(railing)
+  force
+}
+
+type Slant = Int where 10 <= it <= 80
+type Speed = Int where 200 <= it <= 550
+
+test "whichever way a railing faces, a faster or squarer hit has more force" (
+  facing: u16,
+  slant: Slant,
+  speed: Speed,
+) {
+  force = force_at(F64(facing), F64(slant), F64(speed))
+  expect force_at(F64(facing), F64(slant), F64(speed + 50)) > force
+  expect force_at(F64(facing), F64(slant + 9), F64(speed)) < force
+}
+
 test "a ball that the gale presses along a railing hops, and doesn't rattle" {
   beside = Railing { note: :c, from: vec2(514.01, 0.0), to: vec2(514.01, 660.0) }
   flown = throw(Courtyard { railings: [beside], gale: Gale { mph: 54, heading: 90 } }, Aim {})
