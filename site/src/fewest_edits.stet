@@ -38,6 +38,36 @@ pub proof fn no_line_up_is_closer(columns: [Column]) {
   if columns.size > 0 { no_line_up_is_closer(columns[..columns.size - 1]) }
 }
 
+pub spec fn count_right(columns: [Column]) -> Int { columns.count(column => column is :right(_)) }
+
+// The most right notes that a line-up can have if it has the fewest edits. Its last column is one of
+// three kinds, and a kind that would cost an edit more doesn't count.
+pub spec fn most_right(a: [Note], b: [Note]) -> Int {
+  claim result >= 0
+
+  if a.is_empty() or b.is_empty() { return 0 }
+  (a_before, b_before) = (a[..a.size - 1], b[..b.size - 1])
+  (fewest, right) = (distance(a, b), if a[a.size - 1] == b[b.size - 1] { 1 } else { 0 })
+  can_pair = distance(a_before, b_before) + 1 - right == fewest
+  paired = if can_pair { most_right(a_before, b_before) + right } else { 0 }
+  skipped = if distance(a_before, b) + 1 == fewest { most_right(a_before, b) } else { 0 }
+  strayed = if distance(a, b_before) + 1 == fewest { most_right(a, b_before) } else { 0 }
+  max(paired, max(skipped, strayed))
+}
+
+pub proof fn none_as_close_has_more_right(columns: [Column]) {
+  spec phrase = columns.flat_map(wanted_in)
+  spec struck = columns.flat_map(struck_in)
+  claim if count_edits(columns) == distance(phrase, struck) {
+    count_right(columns) <= most_right(phrase, struck)
+  }
+
+  if columns.size > 0 {
+    no_line_up_is_closer(columns[..columns.size - 1])
+    none_as_close_has_more_right(columns[..columns.size - 1])
+  }
+}
+
 pub proof fn zero_only_if_equal(a: [Note], b: [Note]) {
   claim (distance(a, b) == 0) == (a == b)
 

@@ -1,5 +1,5 @@
 // Lines the notes that were struck up against the phrase, and scores them.
-import ./fewest_edits { distance, is_line_up }
+import ./fewest_edits { count_right, distance, is_line_up, most_right }
 import ./notes { Note }
 
 // One place in a line-up. The last three are a replacement, a deletion and an insertion.
@@ -14,6 +14,7 @@ pub fn score(phrase: [Note], struck: [Note]) -> Score {
   require phrase.size > 0
   spec longest = max(phrase.size, struck.size)
   claim is_line_up(result.columns, phrase, struck)
+  claim result.columns == line_up(phrase, struck)
   claim result.edits == count_edits(result.columns) == distance(phrase, struck)
   claim result.percent == 100 * (longest - result.edits) / longest
   claim (result.percent == 100) == (struck == phrase) by {
@@ -52,6 +53,14 @@ pub fn line_up(phrase: [Note], struck: [Note]) -> List<Column> {
     fewest_edits.no_line_up_is_closer(other)
   }
 
+  claim every other: List<Column> {
+    if is_line_up(other, phrase, struck) and count_edits(other) == count_edits(result) {
+      count_right(other) <= count_right(result)
+    }
+  } by {
+    fewest_edits.none_as_close_has_more_right(other)
+  }
+
   var row = first_row(struck)
   for i in 0..phrase.size {
     // row[j] is the best line-up of the phrase so far with the first j notes that were struck.
@@ -64,7 +73,10 @@ pub fn line_up(phrase: [Note], struck: [Note]) -> List<Column> {
 }
 
 spec fn is_best(columns: [Column], phrase: [Note], struck: [Note]) -> Bool {
-  is_line_up(columns, phrase, struck) and count_edits(columns) == distance(phrase, struck)
+  is_line_up(columns, phrase, struck)
+    and count_edits(columns) == distance(phrase, struck)
+    and count_right(columns) == most_right(phrase, struck)
+    and columns.size == count_right(columns) + count_edits(columns)
 }
 
 spec fn is_best_row(row: [List<Column>], phrase: [Note], struck: [Note]) -> Bool {
