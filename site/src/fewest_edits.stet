@@ -40,8 +40,8 @@ pub proof fn no_line_up_is_closer(columns: [Column]) {
 
 pub spec fn count_right(columns: [Column]) -> Int { columns.count(column => column is :right(_)) }
 
-// The most right notes that a line-up can have if it has the fewest edits. Its last column is one of
-// three kinds, and a kind that would cost an edit more doesn't count.
+// The most right notes that a line-up can have if it has the fewest edits. Its last column is one
+// of three kinds, and a kind that would cost an edit more doesn't count.
 pub spec fn most_right(a: [Note], b: [Note]) -> Int {
   claim result >= 0
 

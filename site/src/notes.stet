@@ -23,3 +23,10 @@ pub fn Note.frequency(self) -> F64 {
   length = F64(@bar_length)
   iron_stock / (length * length)
 }
+
+pub proof fn longer_rings_lower(one: Note, other: Note) {
+  claim (one.bar_length > other.bar_length) == (one.frequency() < other.frequency())
+
+  // No two notes sound alike, since the score tells them apart. A semitone is about 6%.
+  claim if Int(one) < Int(other) { one.frequency() * 1.05 < other.frequency() }
+}

@@ -3,7 +3,7 @@ import browser
 import random
 import ./flight { Force }
 import ./notes { Note }
-import ./timbre { Mode }
+import ./timbre { Mode, Tone }
 
 pub port Speaker {
   // Call this while handling a click or a key. Some browsers won't start sound at any other time.
@@ -41,6 +41,13 @@ action resume(context: AudioContext) {
 }
 
 fn synthesize(note: Note, force: Force, pan: F64) {
+  // It rings each of this strike's tones once, or none if the browser won't play sound.
+  claim before ring(tone) {
+    Mode.all.get(ring.calls.size) is some(mode) and identical(tone, mode.tone(note, force))
+  }
+
+  claim if succeeds { ring.calls.size == 0 or ring.calls.size == Mode.all.size }
+
   Audio { context, input } = @audio else return
 
   // A context that's asleep would save up its notes, and play them all when it woke.
@@ -48,18 +55,19 @@ fn synthesize(note: Note, force: Force, pan: F64) {
   now = context.current_time + 0.01
   position = StereoPannerNode(context, pan: pan)
   position.connect(input)
-  for mode in Mode.all {
-    peak = timbre.loudness(force) * F64(mode.level(force)) / F64(timbre.full_level)
-    tone = OscillatorNode(context, frequency: note.frequency() * mode.ratio)
-    envelope = GainNode(context, gain: 0)
-    envelope.gain.set_value_at_time(0, now)
-    envelope.gain.linear_ramp_to_value_at_time(peak, now + 0.002)
-    envelope.gain.set_target_at_time(0, now + 0.002, mode.seconds / 7.0)
-    tone.connect(envelope)
-    envelope.connect(position)
-    tone.start(now)
-    tone.stop(now + mode.seconds)
-  }
+  for mode in Mode.all { ring(mode.tone(note, force), context, position, now) }
+}
+
+fn ring(tone: Tone, context: AudioContext, output: AudioNode, start: F64) {
+  wave = OscillatorNode(context, frequency: tone.hertz)
+  envelope = GainNode(context, gain: 0)
+  envelope.gain.set_value_at_time(0, start)
+  envelope.gain.linear_ramp_to_value_at_time(tone.peak, start + 0.002)
+  envelope.gain.set_target_at_time(0, start + 0.002, tone.seconds / 7.0)
+  wave.connect(envelope)
+  envelope.connect(output)
+  wave.start(start)
+  wave.stop(start + tone.seconds)
 }
 
 // Returns the node to play into. It adds the echo of the walls, and keeps a flurry from clipping.
