@@ -32,6 +32,14 @@ test "each strike sounds once, at its own force, on a fast screen or a slow one"
   expect Speaker.clang.calls.all(call => call.args.pan > 0.0)
 }
 
+test "the lightest graze goes to the speaker and counts in the score, as a hard hit does" {
+  (turn, power, force) = each((26, 15, 0), (25, 50, 30), (30, 100, 90))
+  tab = open_tab("/")
+  throw_at(tab, turn, power)
+  expect heard() == [:e] and Speaker.clang.calls[0].args.force == force
+  expect tab.texts(css(".percent")) == ["33%"]
+}
+
 test "nothing that's pressed during a throw adds a note or loses one" {
   tab = open_tab("/")
   aim_at(tab, 50, 64)

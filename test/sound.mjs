@@ -1,0 +1,102 @@
+#!/usr/bin/env node
+// Plays the built page in Chromium, and listens to the samples that reach its loudspeaker.
+import assert from "node:assert/strict";
+import { readFile } from "node:fs/promises";
+import { after, test } from "node:test";
+import { launch } from "./chromium.mjs";
+import { findNotes, lastAbove, peak } from "./ear.mjs";
+
+const studio = await readFile(new URL("studio.js", import.meta.url), "utf8");
+const chromium = await launch(process.env.SITE, studio);
+after(() => chromium.close());
+
+// A step is a line of JavaScript for the tab to run, or a list of them.
+const click = (name) => `studio.click("${name}")`;
+const wait = (seconds) => `studio.wait(${seconds})`;
+const throwAt = (turn, power) => [
+  `studio.slide("Direction", ${turn})`,
+  `studio.slide("Power", ${power})`,
+  click("Throw"),
+];
+
+async function record(yard, ...steps) {
+  const tab = await chromium.open(`/?yard=${yard}`);
+  for (const step of steps.flat()) await tab.run(step);
+  const [left, right] = (await tab.run("studio.render()")).map(
+    (channel) => new Float32Array(new Uint8Array(Buffer.from(channel, "base64")).buffer),
+  );
+  await tab.close();
+
+  assert.ok(peak(left) < 1 && peak(right) < 1, "the sound clips");
+  const notes = findNotes(left, right);
+  return { notes, names: notes.map((note) => note.name), right };
+}
+
+const firstPresses = {
+  "Listen": click("Listen"),
+  "Show me": click("Show me"),
+  "the winning throw": throwAt(57, 64),
+};
+
+for (const [name, press] of Object.entries(firstPresses)) {
+  test(`a player who begins with ${name} hears the tune, in its rhythm`, async () => {
+    const { notes, names } = await record(1, press, wait(3));
+    assert.deepEqual(names, ["E", "D", "C"]);
+
+    // The ball strikes at these ticks, of which there are 240 in a second.
+    for (const [i, tick] of [127, 259, 391].entries()) {
+      const delay = notes[i].seconds - tick / 240;
+      assert.ok(0 <= delay && delay < 0.06, `${names[i]} is ${delay} s late`);
+    }
+  });
+}
+
+test("all ten notes are heard in tune", async () => {
+  const tunes = { 2: "F A C′", 3: "E′ C′ D′ G", 4: "C E F G", 7: "D G B G B" };
+  for (const [yard, tune] of Object.entries(tunes)) {
+    const { names } = await record(yard, click("Listen"), wait(4));
+    assert.equal(names.join(" "), tune);
+  }
+});
+
+test("a note that's struck three times in quick succession is heard three times", async () => {
+  const { names } = await record(5, click("Show me"), wait(3));
+  assert.deepEqual(names, ["A", "A", "A", "F"]);
+});
+
+test("the lightest graze rings, and a harder hit is louder and brighter", async () => {
+  // Each of these strikes only the E, with forces of 0, 30 and 90, as game.tests checks.
+  const hits = [];
+  for (const [turn, power] of [[26, 15], [25, 50], [30, 100]]) {
+    const { notes, names, right } = await record(1, throwAt(turn, power), wait(4));
+    assert.deepEqual(names, ["E"]);
+    const rings = lastAbove(0.002, right) - notes[0].seconds;
+    assert.ok(0.5 < rings && rings < 2.5, `it rings for ${rings} s`);
+    hits.push(notes[0]);
+  }
+
+  const [graze, soft, hard] = hits;
+  const shown = JSON.stringify(hits);
+  assert.ok(0.03 < graze.right && graze.right < soft.right && soft.right < hard.right, shown);
+  assert.ok(graze.brightness * 1.1 < soft.brightness, shown);
+  assert.ok(soft.brightness * 2 < hard.brightness, shown);
+});
+
+test("a flurry of the hardest hits doesn't clip, or lose a note", async () => {
+  // Its first four strikes come within half a second, with forces from 83 to 100.
+  const { names } = await record(3, throwAt(-48, 100), wait(4));
+  assert.equal(names.join(" "), "D C′ D C′ D G D");
+});
+
+test("a railing is heard on its own side", async () => {
+  const [onTheLeft] = (await record(1, throwAt(-40, 100), wait(2))).notes;
+  const [onTheRight] = (await record(1, throwAt(143, 100), wait(2))).notes;
+  assert.ok(onTheLeft.left > 1.5 * onTheLeft.right, JSON.stringify(onTheLeft));
+  assert.ok(onTheRight.right > 1.5 * onTheRight.left, JSON.stringify(onTheRight));
+});
+
+test("interrupted sound comes back at the next press, without the notes it missed", async () => {
+  const interrupted = [click("Listen"), wait(0.9), "studio.interrupt()", wait(3)];
+  const { names } = await record(1, interrupted, click("Listen"), wait(3));
+  assert.deepEqual(names, ["E", "E", "D", "C"]);
+});
