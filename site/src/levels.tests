@@ -1,6 +1,9 @@
+import codec
+import sha256 { sha256 }
 import ./aim { Aim }
 import ./courtyard { Courtyard, Gale }
 import ./flight { throw }
+import ./picture { xy }
 
 test "each tune in the songbook has a courtyard, where it takes the gale and some aiming" {
   for i, tune in songbook {
@@ -33,3 +36,57 @@ test "any number gives a courtyard that's fair, and the same one each time" (num
 }
 
 expect after(1) == 2 and after(9999) == 1
+
+// All that a number stands for, with its railings placed to the millimeter.
+fn describe(number: Number) -> List<Text> {
+  Level { title, puzzle, .. } = build(number)
+  (gale, solution) = (puzzle.yard.gale, puzzle.solution)
+  var lines: List<Text> = [
+    title,
+    "{gale.mph} mph toward {gale.heading}",
+    "turn {solution.turn}, power {solution.power}",
+    puzzle.recording.strikes.map(strike => "{strike.note.label} at {strike.tick}").join(", "),
+  ]
+
+  for railing in puzzle.yard.railings {
+    lines.push("{railing.note.label} from {xy(railing.from)} to {xy(railing.to)}")
+  }
+
+  lines
+}
+
+// slow/every-courtyard.sh uses this too.
+fn fingerprint(first: Number, last: Number) -> Text {
+  var lines = List<Text>()
+  for number in first..=last { lines += describe(number) }
+  codec.hex(sha256(lines.join("\n"))[..8])
+}
+
+// Shared addresses and saved scores hold only a number. So if either of these two tests fails, a
+// change has moved the courtyards that players already have.
+test "courtyard 13 is the one that it has always been" {
+  expect describe(13) == [
+    "The Tomcat’s Fancy",
+    "32 mph toward 180",
+    "turn -25, power 82",
+    "D′ at 196, A at 368, C′ at 454, G at 540",
+    "D′ from 363.9,225.0 to 421.2,151.8",
+    "A from 711.8,154.9 to 790.2,228.2",
+    "D′ from 211.6,256.0 to 264.5,179.6",
+    "G from 567.2,302.0 to 673.4,261.4",
+    "D′ from 302.6,286.7 to 366.5,354.1",
+    "C′ from 817.2,352.1 to 735.9,407.7",
+    "F from 114.1,564.4 to 166.7,456.0",
+    "F from 245.2,501.8 to 355.4,550.6",
+    "D′ from 844.0,543.9 to 936.6,550.4",
+  ]
+}
+
+test "the first fifty courtyards and the last ten are the ones that they have always been" {
+  set_time_limit(120s)
+  expect fingerprint(1, 12) == "0ca0fc9ff31e95f4"
+
+  // The first tunes of 22, 34 and 41 don't fit, and are swapped.
+  expect fingerprint(13, 50) == "05da0a7269353dc9"
+  expect fingerprint(9990, 9999) == "7b6a5574a90bc421"
+}

@@ -73,6 +73,13 @@ test "a made-up tune can be sent to a friend, and its recorded throw plays it th
   expect friend.texts(css(".struck")) == tab.texts(css(".note"))
 }
 
+test "an address and an aim that were shared long ago still win, in the page's own JavaScript" {
+  tab = open_tab("/?yard=13")
+  expect heading(tab) == "Courtyard 13: The Tomcat’s Fancy"
+  throw_at(tab, -25, 82)
+  expect heard() == [:high_d, :a, :high_c, :g] and tab.is_visible("Note perfect!")
+}
+
 test "an address that names no courtyard opens the first" {
   tab = open_tab(each("/?yard=0", "/?yard=10000", "/?yard=mice"))
   expect heading(tab) == "Courtyard 1: Three Blind Mice" and tab.address() == "/?yard=1"
