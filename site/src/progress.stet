@@ -29,6 +29,22 @@ pub fn Progress.record(edit self, throw: Best) {
       and (now.has_star or not before.has_star)
   }
 
+  // What's looked up afterward is the better of the two, so nothing is given that wasn't earned.
+  claim @best(throw.number)
+    == if (old self).best(throw.number) is some(before) {
+      Best {
+        ..throw,
+        percent: max(before.percent, throw.percent),
+        has_star: before.has_star or throw.has_star,
+      }
+    } else {
+      throw
+    }
+
+  claim every other: Number {
+    other == throw.number or @best(other) == (old self).best(other)
+  }
+
   if @bests.find_where(best => best.number == throw.number) is some(i) {
     edit best = @bests[i]
     best.percent = max(best.percent, throw.percent)
@@ -39,6 +55,9 @@ pub fn Progress.record(edit self, throw: Best) {
 }
 
 pub fn Progress.first_unsolved(self) -> Number {
+  claim every earlier in 1..result { @best(earlier)?.percent == 100 }
+  claim result == levels.last_number or @best(result)?.percent != 100
+
   for number in 1..levels.last_number {
     if @best(number)?.percent != 100 { return number }
   }

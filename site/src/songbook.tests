@@ -47,6 +47,19 @@ test "there's no star after help" {
   expect bests(tab) == ["100%"]
 }
 
+test "hints are forgotten on leaving, so a later visit can earn the star" {
+  tab = open_tab("/")
+  tab.set_frame_rate(10)
+  tab.click("Hint")
+  throw_at(tab, 57, 64)
+  tab.click("Next courtyard")
+  tab.back()
+  expect bests(tab) == ["100%"]
+  tab.click("Listen")
+  throw_at(tab, 57, 64)
+  expect bests(tab) == ["★ 100%"]
+}
+
 test "a throw that's left in the air isn't heard or scored in the next courtyard" {
   tab = open_tab("/")
   aim_at(tab, 57, 64)
