@@ -17,6 +17,9 @@ pub fn Aim.velocity(self) -> Point { bearing(@degrees()) * (300.0 + 3.0 * F64(@p
 
 // Moves the aim by some steps, and stops at its limits.
 pub fn Aim.nudged(self, turn: Int = 0, power: Int = 0) -> Aim {
+  claim if -widest_turn <= @turn + turn <= widest_turn { result.turn == @turn + turn }
+  claim if 1 <= @power + power <= 100 { result.power == @power + power }
+
   Aim {
     turn: (Int(@turn) + turn).clamp(-widest_turn, widest_turn),
     power: (Int(@power) + power).clamp(1, 100),

@@ -29,8 +29,18 @@ pub fn Puzzle.phrase(self) -> List<Note> {
   @recording.notes()
 }
 
+pub spec fn Puzzle.survives_any_slip(self) -> Bool {
+  every turn in -1..=1 {
+    every power in -2..=2 {
+      throw(@yard, @solution.nudged(turn: turn, power: power)).notes() == @phrase()
+    }
+  }
+}
+
 // Whether every aim within half a degree and two points of power plays the phrase too.
 pub fn Puzzle.is_forgiving(self) -> Bool {
+  claim result == @survives_any_slip()
+
   for turn in -1..=1 {
     for power in -2..=2 {
       if throw(@yard, @solution.nudged(turn: turn, power: power)).notes() != @phrase() {
