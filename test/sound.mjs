@@ -51,6 +51,11 @@ for (const [name, press] of Object.entries(firstPresses)) {
   });
 }
 
+test("a player who begins with a single note hears it, though sound is waking", async () => {
+  const { names } = await record(1, click("Note 2, D"));
+  assert.deepEqual(names, ["D"]);
+});
+
 test("all ten notes are heard in tune", async () => {
   const tunes = { 2: "F A C′", 3: "E′ C′ D′ G", 4: "C E F G", 7: "D G B G B" };
   for (const [yard, tune] of Object.entries(tunes)) {
@@ -99,4 +104,13 @@ test("interrupted sound comes back at the next press, without the notes it misse
   const interrupted = [click("Listen"), wait(0.9), "studio.interrupt()", wait(3)];
   const { names } = await record(1, interrupted, click("Listen"), wait(3));
   assert.deepEqual(names, ["E", "E", "D", "C"]);
+});
+
+test("a browser that has no Web Audio can still play the game", async () => {
+  const tab = await chromium.open("/?yard=1");
+  for (const step of ["delete window.AudioContext", ...throwAt(57, 64), wait(4)]) {
+    await tab.run(step);
+  }
+  assert.equal(await tab.run(`document.querySelector(".percent")?.textContent`), "100%");
+  await tab.close();
 });
