@@ -17,7 +17,11 @@ pub data Synthesizer {}
 
 pub Synthesizer is Speaker {
   fn wake(self) { start_audio() }
-  fn clang(self, note: Note, force: Force, pan: F64) { synthesize(note, force, pan) }
+  fn clang(self, note: Note, force: Force, pan: F64) {
+    claim synthesize(note, force) called and synthesize.calls.size == 1
+
+    synthesize(note, force, pan)
+  }
 }
 
 data Audio { context: AudioContext, input: AudioNode }
