@@ -29,43 +29,67 @@ Where the brief was silent:
 
 ## The rules that it keeps
 
-The files named here are in site/src. A proof covers the calls that return.
+The .stet and .tests files named here are in site/src. A proof covers the calls that return, and
+those in game.stet and speaker.stet also rely on Stet's experimental model of a page.
 
-**Every phrase comes from a real throw** (puzzle.stet). It's proved that a phrase has three to seven
-notes, and is just what one throw plays in that courtyard and gale, under the same physics and the
-same limits on aim as the player's throws. layout.stet finds a courtyard by planting railings in a
-ball's way. Each one is checked as it's built: the phrase has to survive a slip of half a degree or
-two points of power, and the recorded throw has to fail without the gale. That the search ends is
-only tested, for all 9,999 courtyards, by slow/every-courtyard.sh.
+**Every phrase comes from a real throw** (puzzle.stet, round.stet, levels.stet).
+- Proved: a phrase has three to seven notes, and is just what one throw plays in that courtyard and
+  gale, under the same physics and the same limits on aim as the player's throws. Listen and Show me
+  start that throw from its beginning, unless the player's ball is in the air.
+- Checked as each courtyard is built: the phrase survives a slip of half a degree and two points of
+  power, the starting aim doesn't win, and the recorded throw fails without the gale. layout.stet
+  proposes courtyards by planting railings in a ball's way, and it's proved that one that fails
+  these checks is never handed out.
+- Only tested: that the search ends, for all 9,999 courtyards, by slow/every-courtyard.sh.
 
-**Each strike sounds exactly one note** (flight.stet, playback.stet, round.stet). It's proved that
-a strike has its railing's note, and that each is handed over to be sounded once and in order,
-however time is cut into frames. Leaving for another courtyard drops the rest of a throw. It's only
-tested that each bounce makes one strike, that the ball never passes through a railing, and that the
-page gives each strike to the speaker.
+**Each strike sounds exactly one note** (flight.stet, ricochets.stet, playback.stet, round.stet,
+game.stet).
+- Proved: a flight has one strike for each bounce and no others, each with its railing's note.
+  However time is cut into frames, the page gives each strike to the speaker once, in order and at
+  its own force. Leaving for another courtyard drops the rest of a throw, and starting something
+  else drops the rest of a recording.
+- Proved: the only other note that the speaker gets is one that's pressed while nothing is playing.
+  That press, Throw, Listen and Show me all wake the speaker, so any of them can come first.
+- Only tested: the physics that the proof shares with the code. That's when the ball counts as
+  hitting a railing, that a bounce turns it away, how the gale bends it, and that it never passes
+  through a railing. So is the loop that moves a throw on at each frame.
 
-**The score uses the fewest edits** (scoring.stet, fewest_edits.stet). It's proved that the line-up
-holds both lists in order, that no line-up has fewer edits, and that only the phrase itself scores
-100. It's also proved that one stray note, wherever it falls, leaves every note of the phrase right
-and the score at 75 or more, and that what's scored is the throw that was made. The choice among
-equally good line-ups is only tested.
+**The score uses the fewest edits** (scoring.stet, fewest_edits.stet).
+- Proved: the line-up holds both lists in order, no line-up has fewer edits, and none with as few
+  has more right notes. Only the phrase itself scores 100. One stray note, wherever it falls, leaves
+  every note of the phrase right and the score at 75 or more. What's scored is the throw that was
+  made.
+- Only tested: the choice among line-ups that tie on both edits and right notes.
 
-**Harder hits sound brighter** (timbre.stet). It's proved that every overtone's level, against the
-note's own, rises with the force of the strike. That a faster, squarer hit has more force is only
-tested. The tests check that a browser accepts the synthesizer's calls, but not what comes out.
+**Lengths set pitches, and harder hits sound brighter** (notes.stet, timbre.stet, speaker.stet).
+- Proved: a longer bar rings lower. A clang's lowest tone has its note's pitch, and at least a
+  twentieth of full volume even for the lightest graze. A ball that comes at a railing faster never
+  has less force, and 7 cm a second more always adds some, up to full force. More force makes every
+  tone louder, and every overtone louder against the note's own. The synthesizer rings just those
+  tones, all or none.
+- Only tested: that it does ring them, all that Web Audio then does, the tuning to concert pitch,
+  and working out the ball's speed toward a railing.
 
-**Lengths set pitches** (notes.stet). A pitch is worked out from its bar's length. The tuning is
-only tested.
+test/sound.mjs plays the built page in Chromium, and measures the samples that would reach the
+loudspeaker: how many notes there are, and their pitch, timing, loudness, brightness and side, and
+that they don't clip. It renders them offline, on its own clock, so it only imitates a browser's
+rules about when sound may start. Nobody has checked the sound by ear.
 
-It's also proved that recording a score never lowers a best one or takes away a star. Everything
-that the page draws, its controls and its storage are only tested.
+**A number always gives the same courtyard** (levels.tests, tunes.tests). Shared addresses and saved
+scores rely on this, and it's only tested. The tests compare sixty courtyards, and the first tune
+that each number above 12 makes up, with the page's first version. slow/every-courtyard.sh compares
+all 9,999. Run it after any change to the physics, the tunes or the layout, or to Stet's version.
+
+**A best score is kept** (progress.stet).
+- Proved: recording a throw keeps the better score and any star, gives nothing more, and leaves the
+  other courtyards alone. The first unsolved courtyard is the first without a score of 100.
+- Only tested: which throws the page records, and which of them earn a star.
+
+Everything that the page draws, its controls and its storage are only tested.
 
     stet prove --thorough
-    stet test --thorough --scripts
-    slow/every-courtyard.sh    # takes about four minutes
-
-A change to the physics, the tunes or the layout moves the railings that a number gives, and so the
-aims that the page tests use.
+    stet test --thorough --scripts    # needs node and Chromium
+    slow/every-courtyard.sh           # takes about four minutes
 
 ## Stet's parts
 
