@@ -40,6 +40,15 @@ test "the lightest graze goes to the speaker and counts in the score, as a hard 
   expect tab.texts(css(".percent")) == ["33%"]
 }
 
+test "with the gale behind it, a harder throw still strikes with more force" {
+  tab = open_tab("/?yard=3")
+
+  // These meet the B at 652, 700 and 725 cm a second.
+  for power in [70, 90, 100] { throw_at(tab, -90, power) }
+  forces = Speaker.clang.calls.map(call => call.args.force)
+  expect heard() == [:b, :b, :b] and forces[0] < forces[1] < forces[2]
+}
+
 test "nothing that's pressed during a throw adds a note or loses one" {
   tab = open_tab("/")
   aim_at(tab, 50, 64)
