@@ -110,6 +110,7 @@ pub fn force_of(impact: F64) -> Force { (100.0 * impact / hardest_impact).to_int
 pub proof fn faster_hits_harder(slow: F64, fast: F64) {
   claim if slow <= fast { force_of(slow) <= force_of(fast) }
 
-  // A force is a whole number, so it takes a little more speed to be sure of a step up.
-  claim if 0.0 <= slow <= 613.0 and slow + 7.0 <= fast { force_of(slow) < force_of(fast) }
+  // A force is a whole number, so it takes a little more speed to be sure of a step up. No gale
+  // takes a ball past 800 cm a second, as levels.tests checks.
+  claim if 0.0 <= slow <= 800.0 and slow + 7.0 <= fast { force_of(slow) < force_of(fast) }
 }

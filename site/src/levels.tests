@@ -2,7 +2,7 @@ import codec
 import sha256 { sha256 }
 import ./aim { Aim }
 import ./courtyard { Courtyard, Gale }
-import ./flight { throw }
+import ./flight { force_of, throw }
 import ./picture { xy }
 
 test "each tune in the songbook has a courtyard, where it takes the gale and some aiming" {
@@ -33,6 +33,22 @@ test "any number gives a courtyard that's fair, and the same one each time" (num
   level = build(number)
   expect level.puzzle.is_forgiving()
   expect level == build(number)
+}
+
+test "however fast a courtyard's gale drives the ball, a slower hit has less force" (
+  number: Number,
+) {
+  set_time_limit(120s)
+  yard = build(number).puzzle.yard
+  var top_speed = 0.0
+  for turn in -170..=170 by 5 {
+    path = throw(yard, Aim { turn, power: 100 }).path
+    for tick in 1..path.size {
+      top_speed = max(top_speed, (path[tick] - path[tick - 1]).length() * 240.0)
+    }
+  }
+
+  expect top_speed <= 800.0 and force_of(top_speed - 7.0) < force_of(top_speed)
 }
 
 expect after(1) == 2 and after(9999) == 1
