@@ -87,8 +87,15 @@ test("the lightest graze rings, and a harder hit is louder and brighter", async 
   assert.ok(soft.brightness * 2 < hard.brightness, shown);
 });
 
+test("of two hits with the gale behind them, the harder is louder and brighter", async () => {
+  const [hard] = (await record(3, throwAt(-90, 70), wait(2))).notes;
+  const [harder] = (await record(3, throwAt(-90, 100), wait(2))).notes;
+  const shown = JSON.stringify([hard, harder]);
+  assert.ok(hard.left < harder.left && hard.brightness * 1.05 < harder.brightness, shown);
+});
+
 test("a flurry of the hardest hits doesn't clip, or lose a note", async () => {
-  // Its first four strikes come within half a second, with forces from 83 to 100.
+  // Its first four strikes come within half a second, with forces of 83 and up.
   const { names } = await record(3, throwAt(-48, 100), wait(4));
   assert.equal(names.join(" "), "D C′ D C′ D G D");
 });

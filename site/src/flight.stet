@@ -17,10 +17,12 @@ pub const reach = 14.0
 const springiness = 0.93
 const least_rebound = 45.0
 
-// A strike at this speed or more has full force.
-const hardest_impact = 620.0
+// Force goes up by one for this many centimeters a second. Full force is out of a ball's reach,
+// even with the gale behind it, or the hardest hits would all sound alike.
+const impact_per_force = 6.2
+pub const full_force = 130
 
-pub type Force = Int where 0 <= it <= 100
+pub type Force = Int where 0 <= it <= full_force
 
 // `railing` is a position in the courtyard's list.
 pub data Strike { tick: Int, railing: Int, note: Note, force: Force }
@@ -105,7 +107,7 @@ pub fn Ball.bounce_off(edit self, railing: Railing) -> Force {
 }
 
 // `impact` is the ball's speed toward the railing, in centimeters a second.
-pub fn force_of(impact: F64) -> Force { (100.0 * impact / hardest_impact).to_int_clamped(0, 100) }
+pub fn force_of(impact: F64) -> Force { (impact / impact_per_force).to_int_clamped(0, full_force) }
 
 pub proof fn faster_hits_harder(slow: F64, fast: F64) {
   claim if slow <= fast { force_of(slow) <= force_of(fast) }

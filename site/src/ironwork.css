@@ -15,7 +15,7 @@ path { stroke-linecap: round; stroke-linejoin: round }
 .quaver { fill: var(--enamel); stroke: var(--iron); stroke-width: 1; scale: 1.6; opacity: 0; animation: rise 1s ease-out }
 
 @keyframes shake { to { translate: calc(0.04px * var(--force)) } }
-@keyframes flash { from { stroke: hsl(var(--hue) 95% calc(50% + 0.45% * var(--force))) } }
+@keyframes flash { from { stroke: hsl(var(--hue) 95% calc(50% + 0.38% * var(--force))) } }
 @keyframes ripple { from { opacity: 1 } to { scale: calc(2.5 + 0.04 * var(--force)) } }
 @keyframes rise { 0%, 60% { opacity: 1 } to { translate: 10px -85px } }
 

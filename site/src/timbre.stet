@@ -1,5 +1,5 @@
 // What a struck bar sounds like: its note, and overtones that come out as it's hit harder.
-import ./flight { Force }
+import ./flight { Force, full_force }
 import ./notes { Note }
 
 // The ways that a free bar vibrates. `ratio` multiplies its pitch, and `seconds` is how long that
@@ -20,7 +20,9 @@ pub fn Mode.level(self, force: Force) -> Int {
   // No overtone is as loud as the note itself.
   claim if self == :fundamental { result == full_level } else { 0 <= result < full_level }
 
-  @softest * 10_000 + (@hardest - @softest) * force * force
+  // This rises ever more steeply, from 0 to 10,000 at full force.
+  brightness = 10_000 * force * (force + 70) / (full_force * (full_force + 70))
+  @softest * 10_000 + (@hardest - @softest) * brightness
 }
 
 pub proof fn harder_is_brighter(mode: Mode, soft: Force, hard: Force) {
@@ -28,7 +30,7 @@ pub proof fn harder_is_brighter(mode: Mode, soft: Force, hard: Force) {
 }
 
 // The fundamental's gain, where 1 is the most that a speaker can play.
-fn loudness(force: Force) -> F64 { 0.09 + 0.0014 * F64(force) }
+fn loudness(force: Force) -> F64 { 0.09 + 0.0012 * F64(force) }
 
 // One of the sine waves in a clang. Its gain jumps to `peak`, and dies away over `seconds`.
 pub data Tone { hertz: F64, peak: F64, seconds: F64 }
