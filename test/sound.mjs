@@ -113,6 +113,12 @@ test("interrupted sound comes back at the next press, without the notes it misse
   assert.deepEqual(names, ["E", "E", "D", "C"]);
 });
 
+test("notes that fell while sound couldn't start don't all ring out when it does", async () => {
+  const unheard = ["studio.holdSound()", click("Listen"), wait(4), "studio.freeSound()", wait(1)];
+  const { names } = await record(1, unheard, click("Listen"), wait(3));
+  assert.deepEqual(names, ["E", "D", "C"]);
+});
+
 test("a browser that has no Web Audio can still play the game", async () => {
   const tab = await chromium.open("/?yard=1");
   for (const step of ["delete window.AudioContext", ...throwAt(57, 64), wait(4)]) {

@@ -7,6 +7,7 @@
 
   let pageTime = 0;
   let audio = null;
+  let whenFree = null;
 
   // Like the strictest browsers' contexts, this is asleep until it's resumed, and its clock stands
   // still while it sleeps.
@@ -21,6 +22,7 @@
 
     async resume() {
       await settle();
+      await whenFree?.promise;
       this.state = "running";
     }
   };
@@ -74,6 +76,16 @@
     // A phone does this when a call comes in.
     interrupt() {
       audio.state = "suspended";
+    },
+
+    // A browser that can't start sound yet leaves `resume` waiting until it can.
+    holdSound() {
+      whenFree = Promise.withResolvers();
+    },
+
+    async freeSound() {
+      whenFree.resolve();
+      await settle();
     },
 
     // Gives the left and right channels' samples, as 32-bit floats in base64.
