@@ -27,6 +27,14 @@
     }
   };
 
+  // A sleeping context saves up its tones, and plays them all at once whenever it wakes.
+  let hasSavedUpTones = false;
+  const { start } = AudioScheduledSourceNode.prototype;
+  AudioScheduledSourceNode.prototype.start = function (...times) {
+    hasSavedUpTones ||= this.context.state !== "running";
+    start.apply(this, times);
+  };
+
   const frameRequests = new Map();
   let lastRequest = 0;
   window.cancelAnimationFrame = (id) => frameRequests.delete(id);
@@ -91,6 +99,7 @@
     // Gives the left and right channels' samples, as 32-bit floats in base64.
     async render() {
       if (!audio) throw new Error("The page never asked for sound.");
+      if (hasSavedUpTones) throw new Error("The page started a tone while sound was asleep.");
       const buffer = await audio.startRendering();
       const channel = (i) => new Uint8Array(buffer.getChannelData(i).buffer).toBase64();
       return [channel(0), channel(1)];
