@@ -119,6 +119,16 @@ test("notes that fell while sound couldn't start don't all ring out when it does
   assert.deepEqual(names, ["E", "D", "C"]);
 });
 
+test("sound that's slow to start begins with the latest note, if it's still ringing", async () => {
+  // The notes fall at 0.53, 1.08 and 1.63 seconds.
+  const heardAfter = { 0.3: "E D C", 0.7: "E D C", 1.2: "D C", 2.5: "C", 2.8: "" };
+  for (const [delay, tune] of Object.entries(heardAfter)) {
+    const waking = ["studio.holdSound()", click("Listen"), wait(delay), "studio.freeSound()"];
+    const { names } = await record(1, waking, wait(2));
+    assert.equal(names.join(" "), tune, `after ${delay} s`);
+  }
+});
+
 test("a browser that has no Web Audio can still play the game", async () => {
   const tab = await chromium.open("/?yard=1");
   for (const step of ["delete window.AudioContext", ...throwAt(57, 64), wait(4)]) {

@@ -35,6 +35,8 @@
     start.apply(this, times);
   };
 
+  performance.now = () => pageTime;
+
   const frameRequests = new Map();
   let lastRequest = 0;
   window.cancelAnimationFrame = (id) => frameRequests.delete(id);

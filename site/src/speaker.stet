@@ -29,6 +29,14 @@ data Audio { context: AudioContext, input: AudioNode }
 // A browser allows sound only after a click or a key press, so this is made for the first note.
 var audio: Audio? = none
 
+data Clang { note: Note, force: Force, pan: F64, struck_at: MonotonicTime }
+
+// The latest note that fell while sound was waking, such as a player's first press.
+var held: Clang? = none
+
+// Any later than this, and its railing would have stopped ringing.
+const longest_hold = 1s
+
 fn start_audio() {
   if @audio is none and window.supports("AudioContext") {
     context = AudioContext()
@@ -42,6 +50,8 @@ action resume(context: AudioContext) {
   restart if running
 
   await context.resume()
+  Clang { note, force, pan, struck_at } = @held.take() else return
+  if Clock.monotonic() - struck_at < longest_hold { synthesize(note, force, pan) }
 }
 
 fn synthesize(note: Note, force: Force, pan: F64) {
@@ -55,7 +65,14 @@ fn synthesize(note: Note, force: Force, pan: F64) {
   Audio { context, input } = @audio else return
 
   // A context that's asleep would save up its notes, and play them all when it woke.
-  if context.state != :running and not resume.running { return }
+  if context.state != :running {
+    if resume.running {
+      @held = Clang { note, force, pan, struck_at: Clock.monotonic() }
+    }
+
+    return
+  }
+
   now = context.current_time + 0.01
   position = StereoPannerNode(context, pan: pan)
   position.connect(input)
