@@ -82,6 +82,15 @@ test "a note of the phrase can be heard by itself" {
   expect heard() == [:d] and tab.texts(css(".ringing")) == ["D"]
 }
 
+test "a note can be heard again as soon as the tune has ended" {
+  tab = open_tab("/?yard=5")
+  tab.click("Listen")
+  wait(3s)
+  expect heard() == [:a, :a, :a, :f] and tab.count(css(".ringing")) == 0
+  tab.click("Note 1, A")
+  expect heard() == [:a, :a, :a, :f, :a]
+}
+
 test "the phrase rings every railing of a note, and a strike rings only the one that's struck" {
   tab = open_tab("/?yard=10")
   tab.click("Listen")
