@@ -94,7 +94,7 @@ pub fn take_hint() { @visit.take_hint() }
 // for a strike.
 pub fn try_note(note: Note) {
   claim before Speaker.clang() { Speaker.wake called }
-  claim clangs().map(clang => clang.0) == if old @visit.playing is none { [note] } else { [] }
+  claim clangs().map(clang => clang.0) == if old @visit.may_strike() { [] } else { [note] }
 
   if @visit.playing is not none { return }
   Speaker.wake()

@@ -1,5 +1,5 @@
 import test_tabs { css, open_tab, wait }
-import ./player { Earpiece, aim_at, heard, throw_at }
+import ./player { Earpiece, aim_at, heard, is_ball_home, throw_at }
 
 with test_tabs, Speaker = Earpiece {}
 
@@ -89,6 +89,18 @@ test "a note can be heard again as soon as the tune has ended" {
   expect heard() == [:a, :a, :a, :f] and tab.count(css(".ringing")) == 0
   tab.click("Note 1, A")
   expect heard() == [:a, :a, :a, :f, :a]
+}
+
+test "a pressed note is held off just while the tune has notes to come, or a ball can be seen" {
+  tab = open_tab("/")
+  tab.set_frame_rate(10)
+  aim_at(tab, 57, 64)
+  tab.click(each("Listen", "Show me", "Throw"))
+  wait(500ms * each(1..=7))
+  before = heard()
+  is_busy = before.size < 3 or not is_ball_home(tab)
+  tab.click("Note 2, D")
+  expect heard() == if is_busy { before } else { before + [:d] }
 }
 
 test "the phrase rings every railing of a note, and a strike rings only the one that's struck" {

@@ -42,6 +42,12 @@ pub spec fn example() -> Round { Round(levels.build(1)) }
 
 pub fn Round.is_throwing(self) -> Bool { @playing is some(now) and now.activity is :throwing(_) }
 
+// Whether a player could be expecting a strike: they can see a ball flying, or the tune isn't over.
+pub fn Round.may_strike(self) -> Bool {
+  now = @playing else return false
+  now.activity != :listening or now.playback.sounded().size < now.playback.flown.strikes.size
+}
+
 // This is playing from its beginning. The type's claims say which throw that is.
 spec fn Round.has_just_started(self, activity: Activity) -> Bool {
   @playing is some(now)
