@@ -90,13 +90,12 @@ pub fn watch() {
 
 pub fn take_hint() { @visit.take_hint() }
 
-// Sounds one note of the phrase. That has to wait while anything else plays, or it would be taken
-// for a strike.
+// Sounds one note of the phrase, unless it would be taken for a strike.
 pub fn try_note(note: Note) {
   claim before Speaker.clang() { Speaker.wake called }
   claim clangs().map(clang => clang.0) == if old @visit.may_strike() { [] } else { [note] }
 
-  if @visit.playing is not none { return }
+  if @visit.may_strike() { return }
   Speaker.wake()
   sound(note, 55, railing: none)
 }
