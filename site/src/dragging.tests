@@ -35,6 +35,20 @@ test "Escape calls a drag off, and a right click doesn't start one" {
   expect shown_aim(tab) == ["straight", "50"] and not has_thrown(tab)
 }
 
+test "a double click on Hear the tune plays the tune" {
+  tab = open_tab("/")
+  tab.set_frame_rate(10)
+  tab.point_at("Hear the tune", 20.0, 15.0)
+  for _ in 0..2 {
+    tab.pointer_down()
+    tab.pointer_up()
+    wait(150ms)
+  }
+
+  wait(3s)
+  expect not has_thrown(tab) and heard() == [:e, :d, :c]
+}
+
 test "a second finger does nothing, and an interrupted touch doesn't throw" {
   tab = open_tab("/")
   tab.finger_down(yard, 550.0, 20.0)
