@@ -1,5 +1,5 @@
 import test_tabs { BrowserTab, css, open_tab, wait }
-import ./player { Earpiece, heard, shown_aim }
+import ./player { Earpiece, aim_at, heard, shown_aim }
 import ./speaker { Speaker }
 
 with test_tabs, Speaker = Earpiece {}
@@ -47,6 +47,53 @@ test "a double click on Hear the tune plays the tune" {
 
   wait(3s)
   expect not has_thrown(tab) and heard() == [:e, :d, :c]
+}
+
+fn press_at(tab: BrowserTab, target: Str, x: F64, y: F64, is_finger: Bool) {
+  if is_finger {
+    tab.finger_down(target, x, y)
+    tab.finger_up()
+  } else {
+    tab.point_at(target, x, y)
+    tab.pointer_down()
+    tab.pointer_up()
+  }
+}
+
+test "a double press on anything that covers the courtyard doesn't reach it, but a later one does" {
+  set_time_limit(120s)
+  tab = open_tab("/")
+  tab.resize(1700, 1000)
+  tab.set_frame_rate(10)
+  aim_at(tab, 57, 64)
+  (opener, cover) = each(
+    ("Hint", "Hear the tune"),
+    ("Throw", "Next courtyard"),
+    ("Songbook", "Make me up a tune"),
+    ("How to play", "Close"),
+  )
+
+  tab.click(opener)
+  wait(4s)
+  (button, behind) = (tab.bounding_box(cover), tab.bounding_box(yard))
+  scale = 1100.0 / behind.width
+  (x, y) = ((button.x + 20.0 - behind.x) * scale, (button.y + 20.0 - behind.y) * scale)
+  is_finger = each(false, true)
+  press_at(tab, cover, 16.0, 16.0, is_finger)
+  aimed = shown_aim(tab)
+  wait(200ms)
+  press_at(tab, yard, x, y, is_finger)
+  expect shown_aim(tab) == aimed and not has_thrown(tab)
+  wait(600ms)
+  press_at(tab, yard, x, y, is_finger)
+  expect has_thrown(tab)
+}
+
+test "a quick press in the courtyard counts, if it's far from the last one" {
+  tab = open_tab("/")
+  press_at(tab, "Hear the tune", 16.0, 16.0, false)
+  press_at(tab, yard, 550.0, 400.0, false)
+  expect has_thrown(tab)
 }
 
 test "a second finger does nothing, and an interrupted touch doesn't throw" {
