@@ -30,6 +30,7 @@ view Page() {
   <main
     class="dark"
     on.keydown={if event.key == "Escape" { dragging.cancel() } else { keys.press(event) }}
+    on.pointerdown={dragging.notice_press(event)}
   >
     <header>
       <h1>"A Tune off the Railings"</h1>

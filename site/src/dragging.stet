@@ -7,10 +7,29 @@ data Drag { pointer: Int, aim_before: Aim }
 
 var drag: Drag? = none
 
+// The latest press on the page that didn't start a drag.
+var other_press: PointerEvent? = none
+
+const double_press_ms = 500.0
+const double_press_pixels = 30.0
+
 pub fn is_holding(event: PointerEvent) -> Bool { @drag?.pointer == event.id }
 
+// The page calls this, and so must each dialog, since a press doesn't bubble out of one.
+pub fn notice_press(event: PointerEvent) {
+  if not is_holding(event) { @other_press = event }
+}
+
+// A button or a dialog in front of the courtyard goes at the first press of a double click or tap.
+// The second one isn't meant as a throw.
+fn has_fallen_through(event: PointerEvent) -> Bool {
+  first = @other_press else return false
+  distance = (event.client_x - first.client_x).hypot(event.client_y - first.client_y)
+  event.time_stamp - first.time_stamp < double_press_ms and distance < double_press_pixels
+}
+
 pub fn begin(event: PointerEvent) {
-  if event.button != 0 or @drag is not none { return }
+  if event.button != 0 or @drag is not none or has_fallen_through(event) { return }
   @drag = Drag { pointer: event.id, aim_before: game.aimed }
   follow(event)
 }
