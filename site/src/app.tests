@@ -47,6 +47,12 @@ test "the longest tune and its result fit a phone" {
   expect tab.count(css(".struck")) == 7 and not tab.overflows_horizontally(css("html"))
 }
 
+test "the courtyard fits a phone that's held sideways" {
+  tab = open_tab("/")
+  tab.resize(800, 360)
+  expect tab.bounding_box(css(".yard")).height < 360.0
+}
+
 test "random play doesn't break the page" {
   set_time_limit(120s)
   open_tab("/").run_random_steps(40)
