@@ -1,4 +1,4 @@
-import test_tabs { css, open_tab, wait }
+import test_tabs { css, open_blank_tab, open_tab, wait }
 import ./player { Earpiece, heard, throw_at }
 
 with test_tabs, Speaker = Earpiece {}
@@ -51,6 +51,25 @@ test "the courtyard fits a phone that's held sideways" {
   tab = open_tab("/")
   tab.resize(800, 360)
   expect tab.bounding_box(css(".yard")).height < 360.0
+}
+
+test "any screen can show the whole courtyard, with room to scroll by, and no panel spills out" {
+  set_time_limit(120s)
+  tab = open_blank_tab()
+  if each(false, true) { tab.add_touch_screen() }
+  tab.visit("/?yard=10")
+  for width in [320, 360, 568, 800, 844, 1280] {
+    for height in [300, 360, 600, 900] {
+      tab.resize(width, height)
+      yard = tab.bounding_box(css(".yard"))
+      (beside, above) = (F64(width) - yard.width, F64(height) - yard.height)
+      expect yard.width >= 300.0 and min(beside, above) >= 0.0
+      expect not tab.overflows_horizontally(css("html, .panel"))
+
+      // A swipe on the courtyard throws, so a finger needs a strip outside it.
+      expect max(beside / 2.0, above) >= 44.0
+    }
+  }
 }
 
 test "random play doesn't break the page" {
