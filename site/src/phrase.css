@@ -1,4 +1,4 @@
-footer { display: flex; gap: 0.25rem }
+footer { display: flex; flex-wrap: wrap; gap: 0.25rem }
 footer button { flex: auto }
 hgroup { display: grid; gap: 0; margin-bottom: 0.2rem; text-align: center }
 

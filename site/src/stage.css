@@ -1,5 +1,8 @@
+/* A swipe here throws the ball, so this mustn't fill the window, or there'd be no way to scroll. */
 .stage {
   position: relative;
+  justify-self: center;
+  width: min(100%, (100svh - 3rem) * 1100 / 730);
   container-type: inline-size;
   overflow: clip;
   border-radius: 14px;
