@@ -1,4 +1,4 @@
-import test_tabs { open_tab, wait }
+import test_tabs { BrowserTab, css, open_tab, wait }
 import ./player { Earpiece, heard, shown_aim }
 import ./speaker { Speaker }
 
@@ -17,6 +17,19 @@ test "a tune can be heard and played with the keyboard alone" {
   tab.press(each("t", "space", "enter"))
   wait(4s)
   expect heard() == [:e, :d, :c, :e, :d, :c] and tab.is_visible("Note perfect!")
+}
+
+fn shows_courtyard(tab: BrowserTab, window_height: Int) -> Bool {
+  yard = tab.bounding_box(css(".yard"))
+  yard.y > -1.0 and yard.y + yard.height < F64(window_height) + 1.0
+}
+
+test "aiming by keys in a small window doesn't scroll the courtyard away" {
+  tab = open_tab("/")
+  tab.resize(800, 800)
+  expect shows_courtyard(tab, 800)
+  tab.press("left")
+  expect shows_courtyard(tab, 800)
 }
 
 test "a slider keeps its own arrow keys" {
