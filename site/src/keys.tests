@@ -32,6 +32,18 @@ test "aiming by keys in a small window doesn't scroll the courtyard away" {
   expect shows_courtyard(tab, 800)
 }
 
+test "every shortcut shows the whole courtyard, in a window of any shape" {
+  set_time_limit(120s)
+  (width, height) = each((360, 560), (683, 330), (960, 400))
+  tab = open_tab("/")
+  tab.resize(width, height)
+  for command in commands {
+    tab.focus("Aim left")
+    tab.press(command.keys)
+    expect shows_courtyard(tab, height) and tab.is_focused("Throw")
+  }
+}
+
 test "a slider keeps its own arrow keys" {
   tab = open_tab("/")
   tab.press_in("Power", "right")
