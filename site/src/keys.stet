@@ -28,4 +28,7 @@ pub fn press(key: KeyEvent) {
 
   // This lets Space and Enter throw next, without taking those keys from the other buttons.
   Window.focus("throw")
+
+  // A small window can't show both that button and the courtyard.
+  Window.scroll_into_view("stage")
 }

@@ -12,7 +12,7 @@ import ./scenery { Scenery }
 import ./weather { Leaves }
 
 pub view Stage() {
-  <div class="stage">
+  <div id="stage" class="stage">
     <Scenery applause={game.outcome?.score.percent else 0}/>
     <Leaves gale={game.yard.gale}/>
     <svg
