@@ -23,6 +23,9 @@ claim never uses Round.watch except [game.watch]
 claim never uses Round.advance except [game.play_on]
 claim never uses Speaker.clang except [game.play_on, game.try_note]
 
+// No handler can drop a throw or forget a hint, except by leaving for another courtyard.
+claim never uses Round.new except [game.first_visit, game.enter]
+
 view Page() {
   var shows_songbook = false
   var shows_help = false

@@ -30,7 +30,12 @@ pub data Strike { tick: Int, railing: Int, note: Note, force: Force }
 // `path` has the ball's position at each tick, until it's in the hedge or its time is up.
 pub data Flight { path: List<Point>, strikes: List<Strike> }
 
-pub fn Flight.notes(self) -> List<Note> { @strikes.map(strike => strike.note) }
+pub fn Flight.notes(self) -> List<Note> {
+  // The phrase and the score read these, and the speaker reads the strikes, so they have to agree.
+  claim result.size == @strikes.size and every i, strike in @strikes { result[i] == strike.note }
+
+  @strikes.map(strike => strike.note)
+}
 
 pub fn throw(yard: Courtyard, aimed: Aim) -> Flight {
   spec thrown = Ball.thrown(aimed)

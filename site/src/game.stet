@@ -16,7 +16,7 @@ pub data Chime { key id: Int, note: Note, force: Force, railing: Int? }
 live saved = storage.slot("progress", Progress {})
 pub live saved_progress = @saved.value
 
-pub var visit = Round(levels.build(requested_number()))
+pub var visit = first_visit()
 pub var aimed = Aim {}
 pub var chimes = List<Chime>()
 var notes_sounded = 0
@@ -40,6 +40,8 @@ pub fn chime_in(railing: Int, note: Note) -> Chime? {
 fn requested_number() -> Number {
   Number.of(router.query("yard")?.to_int() else 0) else @saved_progress.first_unsolved()
 }
+
+fn first_visit() -> Round { Round(levels.build(requested_number())) }
 
 task follow_address {
   restart on router.url
@@ -68,7 +70,7 @@ pub fn nudge(turn: Int = 0, power: Int = 0) { @aimed = @aimed.nudged(turn: turn,
 
 // Any of these three can be a player's first press, so each has to wake the speaker.
 pub fn throw() {
-  claim Speaker.wake called and Round.throw called
+  claim Speaker.wake called and Round.throw(aimed: @aimed) called
 
   Speaker.wake()
   @visit.throw(@aimed)

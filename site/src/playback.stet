@@ -30,7 +30,12 @@ pub fn Playback.advance(edit self, time: Duration) -> List<Strike> {
   @flown.strikes[first..@handed_over]
 }
 
-pub fn Playback.tick(self) -> Int { @elapsed.ms() * ticks_per_second / 1000 }
+pub fn Playback.tick(self) -> Int {
+  // It's the latest tick whose moment has come.
+  claim if @elapsed >= 0s { 1000 * result <= @elapsed.ms() * ticks_per_second < 1000 * (result + 1) }
+
+  @elapsed.ms() * ticks_per_second / 1000
+}
 
 pub fn Playback.sounded(self) -> [Strike] { @flown.strikes[..@handed_over] }
 
