@@ -20,7 +20,12 @@ pub view Welcome() {
 }
 
 pub view Help(on.close) {
-  <Dialog class="help" aria-label="How to play" on.close={on.close()} on.pointerdown={dragging.notice_press(event)}>
+  <Dialog
+    class="help"
+    aria-label="How to play"
+    on.close={on.close()}
+    on.pointerdown={dragging.notice_press(event)}
+  >
     <header>
       <h2>"How to play"</h2>
       <button class="icon ghost" aria-label="Close" on.click={on.close()}>

@@ -32,7 +32,9 @@ pub fn Playback.advance(edit self, time: Duration) -> List<Strike> {
 
 pub fn Playback.tick(self) -> Int {
   // It's the latest tick whose moment has come.
-  claim if @elapsed >= 0s { 1000 * result <= @elapsed.ms() * ticks_per_second < 1000 * (result + 1) }
+  claim if @elapsed >= 0s {
+    1000 * result <= @elapsed.ms() * ticks_per_second < 1000 * (result + 1)
+  }
 
   @elapsed.ms() * ticks_per_second / 1000
 }
