@@ -85,6 +85,18 @@ pub proof fn one_insertion(a: [Note], b: [Note], at: Int) {
   }
 }
 
+pub proof fn insertion_adds_at_most_one(a: [Note], rest: [Note], b: [Note], at: Int) {
+  require 0 <= at < b.size and b[..at] + b[at + 1..] == rest
+  claim distance(a, b) <= distance(a, rest) + 1
+
+  if a.size > 0 and at < rest.size {
+    (a_before, rest_before, b_before) = (a[..a.size - 1], rest[..rest.size - 1], b[..b.size - 1])
+    insertion_adds_at_most_one(a_before, rest_before, b_before, at)
+    insertion_adds_at_most_one(a_before, rest, b, at)
+    insertion_adds_at_most_one(a, rest_before, b_before, at)
+  }
+}
+
 pub proof fn columns_hold_the_notes(columns: [Column]) {
   spec right = columns.count(column => column is :right(_))
   claim right <= columns.flat_map(wanted_in).size

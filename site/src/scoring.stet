@@ -41,6 +41,17 @@ pub proof fn one_stray_note_spoils_nothing(phrase: [Note], struck: [Note], at: I
   if score(phrase, struck) returns scored { fewest_edits.columns_hold_the_notes(scored.columns) }
 }
 
+// However poor the rest of a throw is, a stray note adds at most one edit to it.
+pub proof fn one_stray_note_costs_one_edit(phrase: [Note], rest: [Note], struck: [Note], at: Int) {
+  require phrase.size >= 3 and 0 <= at < struck.size
+  require struck[..at] + struck[at + 1..] == rest
+  claim if score(phrase, struck) returns strayed and score(phrase, rest) returns clean {
+    strayed.edits <= clean.edits + 1
+  }
+
+  fewest_edits.insertion_adds_at_most_one(phrase, rest, struck, at)
+}
+
 pub fn count_edits(columns: [Column]) -> Int { columns.count(column => column is not :right(_)) }
 
 // Of the line-ups that have the fewest edits, this picks one that has the most right notes.
