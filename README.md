@@ -7,6 +7,25 @@ experimental, and it has been tried only in Chromium.
     stet run --watch    # serves the page, and prints its address
     stet release        # writes the site to site/dist
 
+## Questions for the owner
+
+The brief doesn't settle these. Each says what the page does today, and what it could do instead.
+
+1. **Should a right note always earn something?** Against E D C, a lone C scores 33, and C B scores
+   0 with its C still marked right, since both are counted in edits. Dividing by the size of the
+   line-up would give 25, and would change what saved scores mean.
+2. **When should help cost the star?** Show me, a reload and the same throw earn one. A hint that's
+   taken while a winning ball is in the air loses it. Help could be saved with the score, and counted
+   as the ball is thrown.
+3. **Should a throw count if you leave before it lands?** It doesn't, even if the whole tune has
+   been played, and the ball may fly on for seconds after that. It could be saved on leaving. The
+   aim is forgotten too, and could be kept with the best score.
+4. **Should a ball stop in mid-air after eight seconds?** About one aim in 130 ends that way. So do
+   34 of the recorded throws, and 12 of those, such as 711 and 742, would otherwise strike again.
+   Ruling them out would change courtyards that people may have shared.
+5. **Where should a made-up tune's best score show?** It's saved, but only the songbook's twelve are
+   ever shown. It could go beside the tune's title.
+
 ## Playing
 
 Listen to the tune. Drag in the courtyard to aim, and let go to throw, or use the sliders, or the
@@ -26,6 +45,9 @@ Where the brief was silent:
   the longer list of notes. Rhythm doesn't count, and the octave does.
 - Of the line-ups with the fewest edits, the page shows one with the most right notes.
 - A star is for a perfect throw with no help on that visit. Hints are forgotten when you leave.
+- The second half of a double click or tap doesn't throw, if the first was on something else.
+- Notes that fall while the browser is starting its sound are dropped, except that the latest is
+  played if it's less than a second late.
 
 ## The rules that it keeps
 
@@ -48,27 +70,30 @@ game.stet).
   However time is cut into frames, the page gives each strike to the speaker once, in order and at
   its own force. Leaving for another courtyard drops the rest of a throw, and starting something
   else drops the rest of a recording.
-- Proved: the only other note that the speaker gets is one that's pressed while nothing is playing.
-  That press, Throw, Listen and Show me all wake the speaker, so any of them can come first.
+- Proved: the only other note that the speaker gets is one that's pressed while no strike is
+  expected. That press, Throw, Listen and Show me all wake the speaker, so any of them can come
+  first. package.stet keeps every other module from using the browser's sound.
 - Only tested: the physics that the proof shares with the code. That's when the ball counts as
   hitting a railing, that a bounce turns it away, how the gale bends it, and that it never passes
-  through a railing. So is the loop that moves a throw on at each frame.
+  through a railing. So is the loop that moves a throw on at each frame, and that a strike is
+  expected just while a ball is seen flying or the tune has notes to come.
 
 **The score uses the fewest edits** (scoring.stet, fewest_edits.stet).
 - Proved: the line-up holds both lists in order, no line-up has fewer edits, and none with as few
-  has more right notes. Only the phrase itself scores 100. One stray note, wherever it falls, leaves
-  every note of the phrase right and the score at 75 or more. What's scored is the throw that was
-  made.
+  has more right notes. Only the phrase itself scores 100. One stray note, wherever it falls, adds at
+  most one edit. If the throw is otherwise perfect, every note of the phrase stays right and the
+  score is 75 or more. What's scored is the throw that was made, with the player's aim.
 - Only tested: the choice among line-ups that tie on both edits and right notes.
 
 **Lengths set pitches, and harder hits sound brighter** (notes.stet, timbre.stet, speaker.stet).
 - Proved: a longer bar rings lower. A clang's lowest tone has its note's pitch, and at least a
   twentieth of full volume even for the lightest graze. A ball that comes at a railing faster never
-  has less force, and 7 cm a second more always adds some, up to full force. More force makes every
-  tone louder, and every overtone louder against the note's own. The synthesizer rings just those
-  tones, all or none.
+  has less force, and 7 cm a second more always adds some, up to 800. More force makes every tone
+  louder, and every overtone louder against the note's own. The synthesizer rings just those tones,
+  all or none.
 - Only tested: that it does ring them, all that Web Audio then does, the tuning to concert pitch,
-  and working out the ball's speed toward a railing.
+  working out the ball's speed toward a railing, that no gale takes it past 800 cm a second, and
+  holding a note while sound starts.
 
 test/sound.mjs plays the built page in Chromium, and measures the samples that would reach the
 loudspeaker: how many notes there are, and their pitch, timing, loudness, brightness and side, and
