@@ -7,25 +7,6 @@ experimental, and it has been tried only in Chromium.
     stet run --watch    # serves the page, and prints its address
     stet release        # writes the site to site/dist
 
-## Questions for the owner
-
-The brief doesn't settle these. Each says what the page does today, and what it could do instead.
-
-1. **Should a right note always earn something?** Against E D C, a lone C scores 33, and C B scores
-   0 with its C still marked right, since both are counted in edits. Dividing by the size of the
-   line-up would give 25, and would change what saved scores mean.
-2. **When should help cost the star?** Show me, a reload and the same throw earn one. A hint that's
-   taken while a winning ball is in the air loses it. Help could be saved with the score, and counted
-   as the ball is thrown.
-3. **Should a throw count if you leave before it lands?** It doesn't, even if the whole tune has
-   been played, and the ball may fly on for seconds after that. It could be saved on leaving. The
-   aim is forgotten too, and could be kept with the best score.
-4. **Should a ball stop in mid-air after eight seconds?** About one aim in 130 ends that way. So do
-   34 of the recorded throws, and 12 of those, such as 711 and 742, would otherwise strike again.
-   Ruling them out would change courtyards that people may have shared.
-5. **Where should a made-up tune's best score show?** It's saved, but only the songbook's twelve are
-   ever shown. It could go beside the tune's title.
-
 ## Playing
 
 Listen to the tune. Drag in the courtyard to aim, and let go to throw, or use the sliders, or the
@@ -38,13 +19,23 @@ The songbook has twelve familiar tunes, and courtyards 13 to 9999 have made-up o
 names the courtyard, as in `?yard=10`, so you can send one to a friend. Your best scores stay in
 your browser.
 
-Where the brief was silent:
+The rules that the brief doesn't give:
 - A railing is a short run of bars of one length, which ring as one note.
-- A throw ends silently in the hedge, or after eight seconds. The next has to wait until then.
-- The score is `100 × (longest − edits) / longest`, rounded down, where `longest` is the size of
-  the longer list of notes. Rhythm doesn't count, and the octave does.
+- A throw ends silently in the hedge, or after eight seconds, even in mid-air. The next has to wait
+  until then. A throw counts only when it ends, so one that's left in the air is lost.
+- The score is 100 × the right notes ÷ the places in the line-up (right, wrong, missing and extra
+  together), rounded down. Rhythm doesn't count, and the octave does.
 - Of the line-ups with the fewest edits, the page shows one with the most right notes.
-- A star is for a perfect throw with no help on that visit. Hints are forgotten when you leave.
+- A perfect throw earns a star just when no help had ever been taken in that courtyard, in any tab
+  of this browser, before the ball left. Hint and Show me are help. Listen and pressing a note
+  aren't, and nor is Show me while your ball is in the air, since it then does nothing.
+- While a courtyard has had no help and has no star, the page says beside Hint and Show me that they
+  give it up. A star that's been earned stays, whatever help follows.
+- Help alone gives a courtyard no score. The chalk is wiped when you leave, but the help still
+  counts.
+- Every courtyard shows its best score and any star beside the tune's title, once a throw has landed
+  there.
+- Older saves keep their scores and stars, and count as having had no help.
 - The second half of a double click or tap doesn't throw, if the first was on something else.
 - Notes that fall while the browser is starting its sound are dropped, except that the latest is
   played if it's less than a second late.
