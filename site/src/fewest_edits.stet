@@ -99,7 +99,7 @@ pub proof fn insertion_adds_at_most_one(a: [Note], rest: [Note], b: [Note], at: 
 
 pub proof fn columns_hold_the_notes(columns: [Column]) {
   spec right = columns.count(column => column is :right(_))
-  claim right <= columns.flat_map(wanted_in).size
+  claim right <= columns.flat_map(wanted_in).size <= columns.size
   claim columns.flat_map(struck_in).size <= right + count_edits(columns)
 
   if columns.size > 0 { columns_hold_the_notes(columns[..columns.size - 1]) }

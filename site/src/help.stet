@@ -45,8 +45,8 @@ pub view Help(on.close) {
     </p>
     <p>
       <strong>"Compare."</strong>
-      " Each wrong, missing or extra note costs one note’s share of the score, and leaves the"
-      " others as they were."
+      " Each place in the line-up is right, wrong, missing or extra, and your score is the share"
+      " that are right."
     </p>
     <shortcuts.Sheet commands={keys.commands}/>
   </Dialog>

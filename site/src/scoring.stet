@@ -9,22 +9,37 @@ pub type Percent = Int where 0 <= it <= 100
 
 pub data Score { columns: List<Column>, edits: Int, percent: Percent }
 
-// Each edit costs one note's share of the longer list.
+// The score is the share of the line-up's places that are right.
 pub fn score(phrase: [Note], struck: [Note]) -> Score {
   require phrase.size > 0
   spec longest = max(phrase.size, struck.size)
   claim is_line_up(result.columns, phrase, struck)
   claim result.columns == line_up(phrase, struck)
   claim result.edits == count_edits(result.columns) == distance(phrase, struck)
-  claim result.percent == 100 * (longest - result.edits) / longest
+  claim result.percent == 100 * count_right(result.columns) / result.columns.size
   claim (result.percent == 100) == (struck == phrase) by {
     fewest_edits.zero_only_if_equal(phrase, struck)
   }
 
+  // Older saves hold scores that were worked out this way, and the same throw never gets less.
+  claim result.percent >= 100 * (longest - result.edits) / longest by {
+    fewest_edits.columns_hold_the_notes(result.columns)
+    edits_cost_less_among_more_places(result.edits, longest, result.columns.size)
+  }
+
+  // A right note earns something, unless its share rounds down to nothing.
+  claim if result.columns.size <= 100 {
+    (result.percent > 0) == result.columns.any(column => column is :right(_))
+  }
+
   columns = line_up(phrase, struck)
   edits = count_edits(columns)
-  size = max(phrase.size, struck.size)
-  Score { columns, edits, percent: 100 * (size - edits) / size }
+  Score { columns, edits, percent: 100 * (columns.size - edits) / columns.size }
+}
+
+proof fn edits_cost_less_among_more_places(edits: Int, fewer: Int, more: Int) {
+  require 0 <= edits <= fewer <= more and fewer > 0
+  claim 100 * (more - edits) / more >= 100 * (fewer - edits) / fewer
 }
 
 // Wherever a stray note falls, it's the only edit, and every note of the phrase is still right.

@@ -35,3 +35,11 @@ test "a throw that stops early is lined up with the start of the phrase" {
   expect line_up([:c, :c, :g, :g], [:c]) == [:right(:c), :missing(:c), :missing(:g), :missing(:g)]
   expect line_up([:e, :d, :c], [:a]) == [:wrong(:e, :a), :missing(:d), :missing(:c)]
 }
+
+test "a right note earns its share of the line-up, among missing and extra ones" {
+  expect score([:e, :d, :c], [:c, :b]) == Score {
+    columns: [:missing(:e), :missing(:d), :right(:c), :extra(:b)],
+    edits: 3,
+    percent: 25,
+  }
+}

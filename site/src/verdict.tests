@@ -62,3 +62,26 @@ test "a throw with none of the tune in it isn't told that it had some" {
   expect rows(tab)
     == ["E D C", "C′ – –", "wrong missing missing", "A tune of your own / 1 wrong, 2 missing / 0%"]
 }
+
+test "a stray note doesn't spoil a lone right one" {
+  tab = open_tab("/?yard=2")
+  throw_at(tab, 0, 50)
+  expect rows(tab) == [
+    "F A C′ –",
+    "– – C′ C",
+    "missing missing right extra",
+    "Some of the tune / 1 right, 2 missing, 1 extra / 25%",
+  ]
+}
+
+test "the score is the share of the line-up that's right, rounded down" {
+  (number, turn, tallied, percent) = each(
+    (4, 50, "1 right, 3 missing, 1 extra", "20%"),
+    (12, 0, "2 right, 1 wrong, 4 missing", "28%"),
+    (1, 0, "3 missing", "0%"),
+  )
+
+  tab = open_tab("/?yard={number}")
+  throw_at(tab, turn, 50)
+  expect tab.texts(css(".tally, .percent")) == [tallied, percent]
+}
