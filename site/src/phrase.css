@@ -1,6 +1,18 @@
 footer { display: flex; flex-wrap: wrap; gap: 0.25rem }
 footer button { flex: auto }
-hgroup { display: grid; gap: 0; margin-bottom: 0.2rem; text-align: center }
+
+hgroup {
+  display: grid;
+  grid-template-columns: auto auto;
+  justify-content: center;
+  align-items: baseline;
+  gap: 0;
+  margin-bottom: 0.2rem;
+  text-align: center;
+}
+
+.eyebrow, h2:last-child { grid-column: 1 / -1 }
+hgroup :global(.best) { margin-inline-start: 0.6rem; line-height: 1 }
 
 /* The bars stand on one rail, each at its true length. */
 .notes { display: flex; align-items: end; justify-content: center; height: 4.2rem; border-bottom: 3px solid #57517c }

@@ -1,5 +1,6 @@
 // The panel that shows the phrase, as a row of bars, and plays it.
 import icons { Icon }
+import ./best_score { BestScore }
 import ./game
 
 pub view Phrase() {
@@ -14,6 +15,7 @@ pub view Phrase() {
     <hgroup>
       <p class="eyebrow">"Courtyard {game.level.number}"</p>
       <h2>{game.level.title}</h2>
+      <BestScore number={game.level.number}/>
     </hgroup>
     <div class="notes">
       for i, note in game.level.puzzle.phrase() key i {

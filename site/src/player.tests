@@ -35,3 +35,13 @@ pub fn shown_aim(tab: BrowserTab) -> List<Text> { tab.texts(css(".dial b")) }
 pub fn is_ball_home(tab: BrowserTab) -> Bool {
   tab.attribute(css(".ball"), "transform") == "translate(550.0,656.4)"
 }
+
+// The best scores that the songbook lists.
+pub fn bests(tab: BrowserTab) -> List<Text> {
+  tab.click("Songbook")
+  shown = tab.texts(css(".tune .best"))
+  tab.click("Close")
+  shown
+}
+
+pub fn best_by_title(tab: BrowserTab) -> List<Text> { tab.texts(css(".phrase h2 + .best")) }

@@ -19,8 +19,6 @@
 strong { grid-column: 1 / -1; font: 600 1rem / 1.2 var(--font-heading) }
 .contour { display: flex; align-items: end; gap: 4px; height: 36px }
 .contour i { width: 5px; height: calc(var(--length) * 0.03px); border-radius: 3px 3px 0 0; background: hsl(var(--hue) 85% 70%) }
-.best { color: var(--dim) }
-.perfect { color: var(--lamp); font-weight: 700 }
 
 footer { display: flex; flex-flow: row wrap; align-items: center; justify-content: space-between; gap: 0.5rem }
 footer p { margin: 0; color: var(--dim) }

@@ -1,6 +1,7 @@
 // The dialog for choosing a courtyard.
 import icons { Icon }
 import widgets/dialog { Dialog }
+import ./best_score { BestScore }
 import ./dragging
 import ./game
 import ./levels { Number }
@@ -48,11 +49,6 @@ view Entry(number: Number, tune: Tune, on.choose) {
         <i style.--hue={note.hue} style.--length={note.bar_length}></i>
       }
     </span>
-    if game.saved_progress.best(number) is some(best) {
-      <span class="best" class.perfect={best.percent == 100}>
-        if best.has_star { "★ " }
-        "{best.percent}%"
-      </span>
-    }
+    <BestScore number={number}/>
   </button>
 }

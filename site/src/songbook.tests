@@ -1,17 +1,10 @@
 import test_tabs { BrowserTab, css, open_tab, wait }
-import ./player { Earpiece, aim_at, heard, shown_aim, throw_at }
+import ./player { Earpiece, aim_at, bests, heard, shown_aim, throw_at }
 import ./speaker { Speaker }
 
 with test_tabs, Speaker = Earpiece {}
 
-fn heading(tab: BrowserTab) -> Text { tab.texts(css(".phrase hgroup > *")).join(": ") }
-
-fn bests(tab: BrowserTab) -> List<Text> {
-  tab.click("Songbook")
-  shown = tab.texts(css(".best"))
-  tab.click("Close")
-  shown
-}
+fn heading(tab: BrowserTab) -> Text { tab.texts(css(".phrase .eyebrow, .phrase h2")).join(": ") }
 
 test "a perfect throw leads on to the next courtyard, which starts afresh and plays its tune" {
   tab = open_tab("/")
