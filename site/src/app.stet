@@ -6,6 +6,7 @@ import ./game
 import ./help { Help }
 import ./keys
 import ./phrase { Phrase }
+import ./progress { Progress }
 import ./round { Round }
 import ./songbook { Songbook }
 import ./speaker { Speaker, Synthesizer }
@@ -23,8 +24,12 @@ claim never uses Round.watch except [game.watch]
 claim never uses Round.advance except [game.play_on]
 claim never uses Speaker.clang except [game.play_on, game.try_note]
 
-// No handler can drop a throw or forget a hint, except by leaving for another courtyard.
+// No handler can drop a throw or wipe the chalk, except by leaving for another courtyard.
 claim never uses Round.new except [game.first_visit, game.enter]
+
+// No hint goes unremembered, and only a throw that ends gives a score.
+claim never uses Round.take_hint except [game.take_hint]
+claim never uses Progress.record except [game.advance]
 
 view Page() {
   var shows_songbook = false

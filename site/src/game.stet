@@ -6,7 +6,7 @@ import ./courtyard
 import ./flight { Force, Strike }
 import ./levels { Number }
 import ./notes { Note }
-import ./progress { Best, Progress }
+import ./progress { Helped, Progress }
 import ./round { Round }
 import ./speaker { Speaker }
 
@@ -15,6 +15,9 @@ pub data Chime { key id: Int, note: Note, force: Force, railing: Int? }
 
 live saved = storage.slot("progress", Progress {})
 pub live saved_progress = @saved.value
+
+// This has its own slot, so that a hint in one tab can't overwrite a score that lands in another.
+live helped = storage.slot("helped", Helped {})
 
 pub var visit = first_visit()
 pub var aimed = Aim {}
@@ -27,6 +30,7 @@ pub live trail = @visit.trail()
 pub live chalk = @visit.chalk()
 pub live has_begun = @notes_sounded > 0 or @visit.throws > 0 or @visit.playing is not none
 pub live is_throwing = @visit.is_throwing()
+live is_unaided = not @helped.value.numbers.has(@level.number)
 
 // The last throw's result is put away while the next is in the air.
 pub live outcome = if @is_throwing { none } else { @visit.latest }
@@ -73,7 +77,10 @@ pub fn throw() {
   claim Speaker.wake called and Round.throw(aimed: @aimed) called
 
   Speaker.wake()
-  @visit.throw(@aimed)
+
+  // A tab that has been frozen may not have heard of help in another.
+  @helped.read_again()
+  @visit.throw(@aimed, @is_unaided)
 }
 
 pub fn listen() {
@@ -85,12 +92,24 @@ pub fn listen() {
 
 pub fn watch() {
   claim Speaker.wake called and Round.watch called
+  claim if @visit.playing?.activity == :watching { remember_help called }
 
   Speaker.wake()
   @visit.watch()
+  if not @visit.is_throwing() { remember_help() }
 }
 
-pub fn take_hint() { @visit.take_hint() }
+pub fn take_hint() {
+  claim remember_help called
+
+  @visit.take_hint()
+  remember_help()
+}
+
+fn remember_help() {
+  number = @level.number
+  @helped.change(it => it.add(number))
+}
 
 // Sounds one note of the phrase, unless it would be taken for a strike.
 pub fn try_note(note: Note) {
@@ -146,9 +165,7 @@ fn play_on(time: Duration) {
 fn advance(time: Duration) {
   was_throwing = @is_throwing
   play_on(time)
-  if was_throwing and @outcome is some(attempt) {
-    percent = attempt.score.percent
-    best = Best { number: @level.number, percent, has_star: percent == 100 and @visit.hints == 0 }
+  if was_throwing and not @is_throwing and @visit.earned() is some(best) {
     @saved.change(it => it.record(best))
   }
 }

@@ -3,12 +3,24 @@ import json { Json }
 import ./levels { Number }
 import ./scoring { Percent }
 
-// A star is for a perfect throw, on a visit when no hint had been taken.
+// A star is for a perfect throw that was made before any help was taken in its courtyard.
 pub data Best { number: Number, percent: Percent, has_star: Bool }
 pub Best is Json
 
 pub data Progress { bests: List<Best> = [] }
 pub Progress is Json
+
+// The courtyards where Hint or Show me has ever been used.
+pub data Helped { numbers: List<Number> = [] }
+pub Helped is Json
+
+pub fn Helped.add(edit self, number: Number) {
+  claim every other: Number {
+    @numbers.has(other) == (other == number or old @numbers.has(other))
+  }
+
+  if not @numbers.has(number) { @numbers.push(number) }
+}
 
 pub fn Progress.best(self, number: Number) -> Best? {
   @bests.first_where(best => best.number == number)

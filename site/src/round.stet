@@ -4,18 +4,20 @@ import ./courtyard { Point, throwing_spot }
 import ./flight { Flight, Strike }
 import ./levels { Level }
 import ./playback { Playback }
+import ./progress { Best }
 import ./scoring { Score }
 
-// The recorded throw can be listened to without being seen, or watched.
-pub type Activity = listening | watching | throwing(Aim)
+// The recorded throw can be listened to without being seen, or watched. A player's throw is unaided
+// if the courtyard had had no help when the ball left.
+pub type Activity = listening | watching | throwing(aimed: Aim, is_unaided: Bool)
 
 pub data Performance { activity: Activity, playback: Playback }
 
 spec fn Performance.aim(self, level: Level) -> Aim {
-  if @activity is :throwing(aimed) { aimed } else { level.puzzle.solution }
+  if @activity is :throwing(aimed, _) { aimed } else { level.puzzle.solution }
 }
 
-pub data Attempt { aimed: Aim, flown: Flight, score: Score }
+pub data Attempt { aimed: Aim, is_unaided: Bool, flown: Flight, score: Score }
 
 pub type Round {
   pub readonly level: Level,
@@ -33,6 +35,7 @@ pub type Round {
   claim if @latest is some(attempt) {
     identical(attempt.flown, flight.throw(@level.puzzle.yard, attempt.aimed))
       and attempt.score == scoring.score(@level.puzzle.phrase(), attempt.flown.notes())
+      and (attempt.score.percent == 100) == (attempt.flown.notes() == @level.puzzle.phrase())
   }
 
 pub fn Round.new(level: Level) -> Round { Round { level } }
@@ -40,7 +43,7 @@ pub fn Round.new(level: Level) -> Round { Round { level } }
 // A claim that reads the page's Round needs to be shown that one can exist.
 pub spec fn example() -> Round { Round(levels.build(1)) }
 
-pub fn Round.is_throwing(self) -> Bool { @playing is some(now) and now.activity is :throwing(_) }
+pub fn Round.is_throwing(self) -> Bool { @playing is some(now) and now.activity is :throwing(_, _) }
 
 // Whether a player could be expecting a strike: they can see a ball flying, or the tune isn't over.
 pub fn Round.may_strike(self) -> Bool {
@@ -68,25 +71,40 @@ pub fn Round.ball_position(self) -> Point {
 
 // The player's throw so far, or else their last one.
 pub fn Round.trail(self) -> Flight? {
-  if @playing is some(now) and now.activity is :throwing(_) {
+  if @playing is some(now) and now.activity is :throwing(_, _) {
     Flight { path: now.playback.trail(), strikes: now.playback.sounded() }
   } else {
     @latest?.flown
   }
 }
 
+// The score and any star that the last throw to land has earned.
+pub fn Round.earned(self) -> Best? {
+  claim match (@latest, result) {
+    (some(landed), some(best)) => best.number == @level.number
+      and best.percent == landed.score.percent
+      and best.has_star == (landed.is_unaided and landed.flown.notes() == @level.puzzle.phrase())
+    (none, none) => true
+    else => false
+  }
+
+  Attempt { score, is_unaided, .. } = try @latest
+  has_star = score.percent == 100 and is_unaided
+  Best { number: @level.number, percent: score.percent, has_star }
+}
+
 // There's only one ball, so this does nothing until it's back.
-pub fn Round.throw(edit self, aimed: Aim) {
+pub fn Round.throw(edit self, aimed: Aim, is_unaided: Bool) {
   claim if old @is_throwing() {
     identical(self, old self)
   } else {
-    @has_just_started(:throwing(aimed))
+    @has_just_started(:throwing(aimed, is_unaided))
       and identical(self, Round { ..old self, playing: @playing, throws: old @throws + 1 })
   }
 
   if @is_throwing() { return }
   flown = flight.throw(@level.puzzle.yard, aimed)
-  @playing = Performance { activity: :throwing(aimed), playback: Playback(flown) }
+  @playing = Performance { activity: :throwing(aimed, is_unaided), playback: Playback(flown) }
   @throws += 1
 }
 
@@ -142,9 +160,9 @@ pub fn Round.advance(edit self, time: Duration) -> List<Strike> {
   }
 
   claim if old @playing is some(before)
-      and before.activity is :throwing(thrown)
+      and before.activity is :throwing(thrown, was_unaided)
       and @playing is none {
-    @latest?.aimed == thrown
+    @latest?.aimed == thrown and @latest?.is_unaided == was_unaided
   } else {
     identical(@latest, old @latest)
   }
@@ -171,9 +189,10 @@ pub fn Round.advance(edit self, time: Duration) -> List<Strike> {
   if now.activity == :watching { @hints = max(@hints, now.playback.sounded().size) }
   if not now.playback.is_over() { return due }
 
-  if now.activity is :throwing(aimed) {
+  if now.activity is :throwing(aimed, is_unaided) {
     flown = now.playback.flown
-    @latest = Attempt { aimed, flown, score: scoring.score(@level.puzzle.phrase(), flown.notes()) }
+    score = scoring.score(@level.puzzle.phrase(), flown.notes())
+    @latest = Attempt { aimed, is_unaided, flown, score }
   }
 
   @playing = none

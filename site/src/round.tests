@@ -15,7 +15,7 @@ fn play_out(edit visit: Round, frame_ms: FrameLength = 16) -> List<Note> {
 
 test "the notes that are heard are the notes that are scored" (aimed: Aim, frame_ms: FrameLength) {
   var visit = Round(mice)
-  visit.throw(aimed)
+  visit.throw(aimed, is_unaided: true)
   heard = play_out(edit visit, frame_ms: frame_ms)
   expect heard == flight.throw(mice.puzzle.yard, aimed).notes()
   expect visit.latest?.score == scoring.score([:e, :d, :c], heard)
@@ -31,8 +31,8 @@ test "listening plays the phrase, and isn't a throw" {
 test "a throw interrupts the phrase, and nothing interrupts a throw" {
   var visit = Round(mice)
   visit.listen()
-  visit.throw(mice.puzzle.solution)
-  visit.throw(Aim {})
+  visit.throw(mice.puzzle.solution, is_unaided: true)
+  visit.throw(Aim {}, is_unaided: true)
   visit.listen()
   expect play_out(edit visit) == [:e, :d, :c]
   expect visit.latest?.score.percent == 100 and visit.throws == 1

@@ -35,7 +35,7 @@ pub view Songbook(on.close) {
       }
     </div>
     <footer>
-      <p>"A ★ is for a perfect throw with no hints."</p>
+      <p>"A ★ is for a perfect throw, made before any help in its courtyard."</p>
       <button on.click={choose_at_random()}><Icon name={icons.dices}/>"Make me up a tune"</button>
     </footer>
   </Dialog>

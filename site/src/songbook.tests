@@ -40,17 +40,17 @@ test "there's no star after help" {
   expect bests(tab) == ["100%"]
 }
 
-test "hints are forgotten on leaving, so a later visit can earn the star" {
+test "the chalk is wiped on leaving, but a later visit still can't earn the star" {
   tab = open_tab("/")
   tab.set_frame_rate(10)
   tab.click("Hint")
   throw_at(tab, 57, 64)
   tab.click("Next courtyard")
   tab.back()
-  expect bests(tab) == ["100%"]
+  expect bests(tab) == ["100%"] and tab.count(css(".chalk")) == 0
   tab.click("Listen")
   throw_at(tab, 57, 64)
-  expect bests(tab) == ["★ 100%"]
+  expect bests(tab) == ["100%"] and tab.is_visible("Note perfect!")
 }
 
 test "a throw that's left in the air isn't heard or scored in the next courtyard" {

@@ -1,0 +1,90 @@
+import test_tabs { BrowserTab, css, open_blank_tab, open_tab, wait }
+import ./player { Earpiece, aim_at, best_by_title, bests, throw_at }
+import ./speaker { Speaker }
+
+with test_tabs, Speaker = Earpiece {}
+
+// This plays courtyard 1's tune.
+fn win(tab: BrowserTab) { throw_at(tab, 57, 64) }
+
+fn leave_win_in_the_air(tab: BrowserTab) {
+  aim_at(tab, 57, 64)
+  tab.click("Throw")
+  wait(300ms)
+}
+
+test "help gives no score, and costs just that courtyard's star, even after a reload" {
+  tab = open_tab("/")
+  tab.click(each("Show me", "Hint"))
+  expect best_by_title(tab).is_empty() and bests(tab).is_empty()
+  tab.reload()
+  expect tab.count(css(".chalk")) == 0 and best_by_title(tab).is_empty()
+  win(tab)
+  expect best_by_title(tab) == ["100%"] and bests(tab) == ["100%"]
+  tab.click("Next courtyard")
+  throw_at(tab, -46, 82)
+  expect best_by_title(tab) == ["★ 100%"] and bests(tab) == ["100%", "★ 100%"]
+}
+
+test "a hint after the ball has left doesn't cost the star, and nor does any help that follows" {
+  tab = open_tab("/")
+  leave_win_in_the_air(tab)
+  tab.click("Hint")
+
+  // There's no second ball to throw.
+  tab.press("t")
+  wait(9s)
+  expect best_by_title(tab) == ["★ 100%"]
+  tab.click("Show me")
+  tab.reload()
+  win(tab)
+  expect best_by_title(tab) == ["★ 100%"]
+}
+
+test "help in another tab costs the star, unless the ball had already left" {
+  (first, second) = (open_tab("/"), open_tab("/"))
+  has_left = each(false, true)
+  if has_left { leave_win_in_the_air(second) }
+  first.click("Hint")
+  if has_left { wait(9s) } else { win(second) }
+  expect best_by_title(second) == [if has_left { "★ 100%" } else { "100%" }]
+  expect best_by_title(first) == best_by_title(second)
+}
+
+test "help counts in a tab that was frozen when it was taken" {
+  tab = open_tab("/")
+  tab.store(:local, "helped", `{"numbers":[1]}`, is_heard: false)
+  win(tab)
+  expect best_by_title(tab) == ["100%"]
+}
+
+test "help counts even if it can't be saved" {
+  tab = open_tab("/")
+  tab.set_storage_full(true)
+  tab.press("h")
+  win(tab)
+  expect best_by_title(tab) == ["100%"]
+}
+
+test "Listen and a note aren't help, and nor is a Show me that shows nothing" {
+  tab = open_tab("/")
+  tab.click("Note 1, E")
+  tab.click("Listen")
+  tab.click("Throw")
+  tab.press_in("Show me", "enter")
+  wait(9s)
+  expect tab.count(css(".chalk")) == 0
+  win(tab)
+  expect best_by_title(tab) == ["★ 100%"]
+}
+
+test "a save from before help was remembered keeps its scores and stars, and has had no help" {
+  first = `{"number":1,"percent":100,"has_star":false}`
+  second = `{"number":2,"percent":100,"has_star":true}`
+  tab = open_blank_tab()
+  tab.store(:local, "progress", "\{\"bests\":[{first},{second}]\}")
+  tab.visit("/?yard=1")
+  expect best_by_title(tab) == ["100%"] and bests(tab) == ["100%", "★ 100%"]
+  win(tab)
+  expect bests(tab) == ["★ 100%", "★ 100%"]
+}
