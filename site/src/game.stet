@@ -31,6 +31,7 @@ pub live chalk = @visit.chalk()
 pub live has_begun = @notes_sounded > 0 or @visit.throws > 0 or @visit.playing is not none
 pub live is_throwing = @visit.is_throwing()
 live is_unaided = not @helped.value.numbers.has(@level.number)
+pub live can_earn_star = @is_unaided and @saved_progress.best(@level.number)?.has_star != true
 
 // The last throw's result is put away while the next is in the air.
 pub live outcome = if @is_throwing { none } else { @visit.latest }

@@ -14,6 +14,9 @@ hgroup {
 .eyebrow, h2:last-child { grid-column: 1 / -1 }
 hgroup :global(.best) { margin-inline-start: 0.6rem; line-height: 1 }
 
+/* This keeps its line when it's empty, so that the courtyard doesn't move under a finger. */
+.price-of-help { min-height: 1lh; margin: -0.25rem 0 -0.4rem; color: var(--dim); font-size: 0.75rem; text-align: center }
+
 /* The bars stand on one rail, each at its true length. */
 .notes { display: flex; align-items: end; justify-content: center; height: 4.2rem; border-bottom: 3px solid #57517c }
 

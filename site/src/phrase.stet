@@ -38,6 +38,7 @@ pub view Phrase() {
       <button
         class="ghost"
         data-tip="Chalk the next leg of the recorded throw"
+        aria-describedby="price-of-help"
         aria-disabled={not game.visit.has_more_hints()}
         on.click={game.take_hint()}
       >
@@ -46,11 +47,15 @@ pub view Phrase() {
       <button
         class="ghost"
         data-tip="Watch the whole recorded throw"
+        aria-describedby="price-of-help"
         aria-disabled={game.is_throwing}
         on.click={game.watch()}
       >
         <Icon name={icons.eye}/>"Show me"
       </button>
     </footer>
+    <p id="price-of-help" class="price-of-help">
+      if game.can_earn_star { "Hint and Show me give up this tune’s star." }
+    </p>
   </section>
 }

@@ -1,3 +1,4 @@
+import random
 import test_tabs { BrowserTab, css, open_blank_tab, open_tab, wait }
 import ./player { Earpiece, aim_at, best_by_title, bests, throw_at }
 import ./speaker { Speaker }
@@ -7,6 +8,8 @@ with test_tabs, Speaker = Earpiece {}
 // This plays courtyard 1's tune.
 fn win(tab: BrowserTab) { throw_at(tab, 57, 64) }
 
+fn warns(tab: BrowserTab) -> Bool { tab.is_visible("Hint and Show me give up this tune’s star.") }
+
 fn leave_win_in_the_air(tab: BrowserTab) {
   aim_at(tab, 57, 64)
   tab.click("Throw")
@@ -15,15 +18,17 @@ fn leave_win_in_the_air(tab: BrowserTab) {
 
 test "help gives no score, and costs just that courtyard's star, even after a reload" {
   tab = open_tab("/")
+  expect warns(tab)
   tab.click(each("Show me", "Hint"))
-  expect best_by_title(tab).is_empty() and bests(tab).is_empty()
+  expect not warns(tab) and best_by_title(tab).is_empty() and bests(tab).is_empty()
   tab.reload()
-  expect tab.count(css(".chalk")) == 0 and best_by_title(tab).is_empty()
+  expect tab.count(css(".chalk")) == 0 and not warns(tab) and best_by_title(tab).is_empty()
   win(tab)
   expect best_by_title(tab) == ["100%"] and bests(tab) == ["100%"]
   tab.click("Next courtyard")
+  expect warns(tab)
   throw_at(tab, -46, 82)
-  expect best_by_title(tab) == ["★ 100%"] and bests(tab) == ["100%", "★ 100%"]
+  expect not warns(tab) and best_by_title(tab) == ["★ 100%"] and bests(tab) == ["100%", "★ 100%"]
 }
 
 test "a hint after the ball has left doesn't cost the star, and nor does any help that follows" {
@@ -87,4 +92,66 @@ test "a save from before help was remembered keeps its scores and stars, and has
   expect best_by_title(tab) == ["100%"] and bests(tab) == ["100%", "★ 100%"]
   win(tab)
   expect bests(tab) == ["★ 100%", "★ 100%"]
+}
+
+type Move = hint | show_me | listen | throw_win | throw_near_miss | land | reload | leave_and_return
+
+// What a throw that's in the air will be worth if it lands.
+data Stake { percent: Int, has_star: Bool }
+
+test "whatever two tabs do, the score, the star and the warning follow the rules" {
+  set_time_limit(120s)
+  var rng = random.new(each(1..=16))
+  moves = List.filled_by(8, _ => Move.all[rng.below(Move.all.size)]) + [Move.land]
+  tabs = [open_tab("/?yard=1"), open_tab("/?yard=1")]
+  var in_the_air: List<Stake?> = [none, none]
+  var landed = List<Stake>(), has_had_help = false
+  for move in moves {
+    i = rng.below(2)
+    tab = tabs[i]
+    tab.set_frame_rate(10)
+    match move {
+      :hint => {
+        tab.press("h")
+        has_had_help = true
+      }
+      :show_me => {
+        tab.press_in("Show me", "enter")
+        if in_the_air[i] is none { has_had_help = true }
+      }
+      :listen => tab.press("l")
+      :throw_win | :throw_near_miss => {
+        (turn, percent) = if move == :throw_win { (57, 100) } else { (50, 75) }
+        aim_at(tab, turn, 64)
+        tab.press("t")
+        if in_the_air[i] is none {
+          in_the_air[i] = Stake { percent, has_star: percent == 100 and not has_had_help }
+        }
+      }
+      :land => {
+        wait(9s)
+        for edit stake in in_the_air {
+          if stake.take() is some(won) { landed.push(won) }
+        }
+      }
+      :reload => {
+        tab.reload()
+        in_the_air[i] = none
+      }
+      :leave_and_return => {
+        tab.click("Songbook")
+        tab.click(css(".tune:nth-child(2)"))
+        tab.back()
+        in_the_air[i] = none
+      }
+    }
+
+    has_star = landed.any(stake => stake.has_star)
+    best = landed.map(stake => stake.percent).max()
+    shown = best.map(percent => if has_star { "★ {percent}%" } else { "{percent}%" })
+    for either in tabs {
+      expect best_by_title(either).first() == shown
+      expect warns(either) == not (has_had_help or has_star)
+    }
+  }
 }
