@@ -107,3 +107,19 @@ test "a second finger does nothing, and an interrupted touch doesn't throw" {
   tab.tap(yard)
   expect has_thrown(tab)
 }
+
+test "going Back calls a drag off" {
+  tab = open_tab("/")
+  tab.set_frame_rate(10)
+  tab.click("Songbook")
+  tab.click(css(".tune:nth-child(4)"))
+  tab.type("Power", "80")
+  tab.point_at(yard, 640.0, 540.0)
+  tab.pointer_down()
+  tab.back()
+  tab.point_at(yard, 400.0, 400.0)
+  if each(true, false) { tab.pointer_up() } else { tab.press("escape") }
+  wait(9s)
+  expect tab.is_visible("Three Blind Mice") and not has_thrown(tab)
+  expect tab.count(css(".percent, .best")) == 0 and shown_aim(tab) == ["straight", "50"]
+}
