@@ -123,3 +123,35 @@ test "going Back calls a drag off" {
   expect tab.is_visible("Three Blind Mice") and not has_thrown(tab)
   expect tab.count(css(".percent, .best")) == 0 and shown_aim(tab) == ["straight", "50"]
 }
+
+test "whatever is dragged, and however a courtyard is left, the rest of the drag does nothing" {
+  set_time_limit(120s)
+  tab = open_tab("/")
+  tab.set_frame_rate(10)
+  tab.click("Songbook")
+  tab.click(css(".tune:nth-child(4)"))
+  aim_at(tab, 20, 80)
+  (held, y) = each((yard, 400.0), ("Direction", 8.0), ("Power", 8.0))
+  tab.point_at(held, 30.0, y)
+  tab.pointer_down()
+  expect shown_aim(tab) != ["10.0° right", "80"]
+  match each("Back", "Back and Forward", "Songbook") {
+    "Back" => tab.back()
+    "Back and Forward" => {
+      tab.back()
+      tab.forward()
+    }
+    else => {
+      tab.press_in("Songbook", "enter")
+      tab.press_in(css(".tune:nth-child(2)"), "enter")
+    }
+  }
+
+  tab.point_at(held, 50.0, y)
+  if held == yard and each(false, true) { tab.press("escape") }
+  tab.pointer_up()
+  expect shown_aim(tab) == ["straight", "50"] and not has_thrown(tab)
+  wait(600ms)
+  press_at(tab, yard, 550.0, 400.0, false)
+  expect has_thrown(tab)
+}
