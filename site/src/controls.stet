@@ -12,7 +12,9 @@ pub view Controls() {
       <button class="icon ghost" aria-label="Aim left" on.click={game.nudge(turn: -1)}>
         <Icon name={icons.chevron_left}/>
       </button>
+      // Each courtyard has new sliders, so that leaving one lets go of a slider that's held.
       <input
+        key={game.level.number}
         id="direction"
         type="range"
         aria-label="Direction"
@@ -33,6 +35,7 @@ pub view Controls() {
         <Icon name={icons.minus}/>
       </button>
       <input
+        key={game.level.number}
         id="power"
         type="range"
         aria-label="Power"

@@ -55,7 +55,7 @@ pub fn interrupt(event: PointerEvent) {
 
 task cancel_on_leaving {
   loop {
-    await Window.wait_for(["blur"])
+    await Window.wait_for(["blur", "pagehide"])
     cancel()
   }
 }

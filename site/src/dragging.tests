@@ -155,3 +155,12 @@ test "whatever is dragged, and however a courtyard is left, the rest of the drag
   press_at(tab, yard, 550.0, 400.0, false)
   expect has_thrown(tab)
 }
+
+test "leaving the page calls a drag off, in case the browser brings the page back as it was" {
+  tab = open_tab("/")
+  tab.point_at(yard, 30.0, 400.0)
+  tab.pointer_down()
+  tab.fire_event(yard, "pagehide")
+  tab.pointer_up()
+  expect shown_aim(tab) == ["straight", "50"] and not has_thrown(tab)
+}

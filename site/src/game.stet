@@ -3,6 +3,7 @@ import router
 import storage
 import ./aim { Aim }
 import ./courtyard
+import ./dragging
 import ./flight { Force, Strike }
 import ./levels { Number }
 import ./notes { Note }
@@ -58,6 +59,7 @@ task follow_address {
 
 fn enter(number: Number) {
   if number == @level.number { return }
+  dragging.cancel()
   @visit = Round(levels.build(number))
   @aimed = Aim {}
   @chimes.clear()

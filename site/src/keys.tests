@@ -49,3 +49,13 @@ test "a slider keeps its own arrow keys" {
   tab.press_in("Power", "right")
   expect shown_aim(tab) == ["straight", "51"]
 }
+
+test "the keys still work after going Back with a slider in focus" {
+  tab = open_tab("/")
+  tab.click("Songbook")
+  tab.click(css(".tune:nth-child(4)"))
+  tab.focus("Power")
+  tab.back()
+  tab.press("up")
+  expect shown_aim(tab) == ["straight", "51"]
+}
