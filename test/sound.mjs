@@ -137,3 +137,15 @@ test("a browser that has no Web Audio can still play the game", async () => {
   assert.equal(await tab.run(`document.querySelector(".percent")?.textContent`), "100%");
   await tab.close();
 });
+
+const pageText = "document.body.innerText";
+
+test("a browser that refuses to start sound is reported in plain words", async () => {
+  const tab = await chromium.open("/?yard=1");
+  for (const step of [`studio.refuseSound("won't resume")`, click("Listen"), wait(1)]) {
+    await tab.run(step);
+  }
+  assert.doesNotMatch(await tab.run(pageText), /Something went wrong/);
+  assert.match(await tab.run(pageText), /Sound couldn’t start/);
+  await tab.close();
+});

@@ -8,6 +8,7 @@
   let pageTime = 0;
   let audio = null;
   let whenFree = null;
+  let refusal = null;
 
   // Like the strictest browsers' contexts, this is asleep until it's resumed, and its clock stands
   // still while it sleeps.
@@ -23,6 +24,7 @@
     async resume() {
       await settle();
       await whenFree?.promise;
+      if (refusal) throw new DOMException("No sound is allowed.", "NotAllowedError");
       this.state = "running";
     }
   };
@@ -96,6 +98,10 @@
     async freeSound() {
       whenFree.resolve();
       await settle();
+    },
+
+    refuseSound(how) {
+      refusal = how;
     },
 
     // Gives the left and right channels' samples, as 32-bit floats in base64.
