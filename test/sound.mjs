@@ -10,7 +10,7 @@ const studio = await readFile(new URL("studio.js", import.meta.url), "utf8");
 const chromium = await launch(process.env.SITE, studio);
 after(() => chromium.close());
 
-// A step is a line of JavaScript for the tab to run, or a list of them.
+// A step is a line of JavaScript for the tab to run, a function that checks the tab, or a list.
 const click = (name) => `studio.click("${name}")`;
 const wait = (seconds) => `studio.wait(${seconds})`;
 const throwAt = (turn, power) => [
@@ -21,7 +21,7 @@ const throwAt = (turn, power) => [
 
 async function record(yard, ...steps) {
   const tab = await chromium.open(`/?yard=${yard}`);
-  for (const step of steps.flat()) await tab.run(step);
+  for (const step of steps.flat()) await (typeof step === "function" ? step(tab) : tab.run(step));
   const [left, right] = (await tab.run("studio.render()")).map(
     (channel) => new Float32Array(new Uint8Array(Buffer.from(channel, "base64")).buffer),
   );
@@ -148,4 +148,33 @@ test("a browser that refuses to start sound is reported in plain words", async (
   assert.doesNotMatch(await tab.run(pageText), /Something went wrong/);
   assert.match(await tab.run(pageText), /Sound couldn’t start/);
   await tab.close();
+});
+
+const warnsOfSound = (isExpected) => async (tab) => {
+  const text = await tab.run(pageText);
+  assert.doesNotMatch(text, /Something went wrong/);
+  assert.equal(text.includes("Sound couldn’t start"), isExpected, text);
+};
+
+const hasWon = async (tab) => assert.match(await tab.run(pageText), /Note perfect!/);
+
+for (const how of ["won't resume", "won't open", "closes", "is missing"]) {
+  test(`if Web Audio ${how}, the page says so, plays on, and tries at each press`, async () => {
+    const refused = [`studio.refuseSound("${how}")`, ...throwAt(57, 64), wait(4), hasWon];
+    const refusedAgain = [warnsOfSound(true), click("Note 3, C"), wait(0.1), warnsOfSound(true)];
+    const retries = Object.values(firstPresses).map((press) => [press, "E D C"]);
+    for (const [press, tune] of [...retries, [click("Note 2, D"), "D"]]) {
+      const allowed = ["studio.allowSound()", press, wait(2), warnsOfSound(false)];
+      const { names } = await record(1, refused, refusedAgain, ...allowed);
+      assert.equal(names.join(" "), tune);
+    }
+  });
+}
+
+test("the warning stays while sound is tried again, and goes however it starts", async () => {
+  const refused = [`studio.refuseSound("won't resume")`, click("Listen"), wait(4)];
+  const trying = ["studio.allowSound()", "studio.holdSound()", click("Listen"), wait(4)];
+  for (const start of ["studio.freeSound()", "studio.startSoundUnasked()"]) {
+    await record(1, refused, trying, warnsOfSound(true), start, wait(1), warnsOfSound(false));
+  }
 });

@@ -12,11 +12,12 @@
 
   // Like the strictest browsers' contexts, this is asleep until it's resumed, and its clock stands
   // still while it sleeps.
-  window.AudioContext = class extends OfflineAudioContext {
+  class StudioContext extends OfflineAudioContext {
     state = "suspended";
     currentTime = 0;
 
     constructor() {
+      if (refusal === "won't open") throw new DOMException("No device.", "NotSupportedError");
       super(2, longestRecording * sampleRate, sampleRate);
       audio = this;
     }
@@ -24,10 +25,19 @@
     async resume() {
       await settle();
       await whenFree?.promise;
+      if (refusal === "closes") this.become("closed");
+      if (this.state === "closed") throw new DOMException("It's closed.", "InvalidStateError");
       if (refusal) throw new DOMException("No sound is allowed.", "NotAllowedError");
-      this.state = "running";
+      this.become("running");
     }
-  };
+
+    become(state) {
+      this.state = state;
+      this.dispatchEvent(new Event("statechange"));
+    }
+  }
+
+  window.AudioContext = StudioContext;
 
   // A sleeping context saves up its tones, and plays them all at once whenever it wakes.
   let hasSavedUpTones = false;
@@ -100,8 +110,21 @@
       await settle();
     },
 
+    // `how` is "won't resume", "won't open", "closes" or "is missing".
     refuseSound(how) {
       refusal = how;
+      if (how === "is missing") delete window.AudioContext;
+    },
+
+    allowSound() {
+      refusal = null;
+      window.AudioContext = StudioContext;
+    },
+
+    // A browser may do this when it's told that the site is allowed sound.
+    async startSoundUnasked() {
+      audio.become("running");
+      await settle();
     },
 
     // Gives the left and right channels' samples, as 32-bit floats in base64.
