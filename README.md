@@ -40,6 +40,9 @@ The rules that the brief doesn't give:
 - The second half of a double click or tap doesn't throw, if the first was on something else.
 - Notes that fall while the browser is starting its sound are dropped, except that the latest is
   played if it's less than a second late.
+- If the browser refuses to start sound, or has none, the page says so and plays on. Each press that
+  would make a sound tries again, and the message goes once sound starts. Play on hides it until the
+  next refusal. A browser that only keeps the page waiting hasn't refused.
 
 ## The rules that it keeps
 
@@ -110,6 +113,6 @@ Everything that the page draws, its controls and its storage are only tested.
 
 ## Stet's parts
 
-The page uses the starter's look, icons, and the widgets dialog, shortcuts and tooltips. It leaves
-extra/data_table, since the line-up is two rows of notes whose order is their meaning, with nothing
-to sort, filter or select.
+The page uses the starter's look, icons, and the widgets dialog, shortcuts, toasts and tooltips. It
+leaves extra/data_table, since the line-up is two rows of notes whose order is their meaning, with
+nothing to sort, filter or select.

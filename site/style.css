@@ -58,3 +58,8 @@ h2 { font-size: 1.35rem; line-height: 1.15 }
 }
 
 dialog header { display: flex; align-items: center; justify-content: space-between }
+
+/* On a phone, a toast covers the page's title and no control. Its own button dismisses it. */
+.toasts { --toasts-inset: 0.25rem 7rem auto 0.25rem; max-width: calc(100vw - 7.25rem); margin-inline: auto }
+.toast { padding-block: 0.25rem }
+.toast [aria-label="Dismiss"] { display: none }

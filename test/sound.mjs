@@ -178,3 +178,9 @@ test("the warning stays while sound is tried again, and goes however it starts",
     await record(1, refused, trying, warnsOfSound(true), start, wait(1), warnsOfSound(false));
   }
 });
+
+test("a warning that's been dismissed comes back at the next refusal", async () => {
+  const refused = [click("Listen"), wait(1), warnsOfSound(true)];
+  const dismissed = [click("Play on"), wait(1), warnsOfSound(false)];
+  await record(1, `studio.refuseSound("won't resume")`, refused, dismissed, refused);
+});

@@ -1,4 +1,5 @@
 import icons { Icon }
+import widgets/toasts { ToastList }
 import widgets/tooltips { Tooltips }
 import ./controls { Controls }
 import ./dragging
@@ -62,6 +63,7 @@ view Page() {
     </aside>
     if @shows_songbook { <Songbook on.close={@shows_songbook = false}/> }
     if @shows_help { <Help on.close={@shows_help = false}/> }
+    <ToastList/>
     <Tooltips/>
   </main>
 }

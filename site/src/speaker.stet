@@ -1,6 +1,7 @@
 // Synthesizes the clangs with Web Audio. It's behind a port, so that a test can hear each one.
 import browser
 import random
+import widgets/toasts
 import ./flight { Force }
 import ./notes { Note }
 import ./timbre { Mode, Tone }
@@ -37,19 +38,52 @@ var held: Clang? = none
 // Any later than this, and its railing would have stopped ringing.
 const longest_hold = 1s
 
+// The browser has refused to start sound, and the player hasn't yet dismissed the warning.
+var shows_refusal = false
+
 fn start_audio() {
-  if @audio is none and window.supports("AudioContext") {
-    context = AudioContext()
-    @audio = Audio { context, input: courtyard_acoustics(context) }
+  // A context that the browser has closed can't be resumed.
+  if @audio is none or @audio?.context.state == :closed { @audio = open_audio() }
+  match @audio {
+    none => @shows_refusal = true
+    some(audio) if audio.context.state == :running => @shows_refusal = false
+    some(audio) => resume(audio.context)
+  }
+}
+
+fn open_audio() -> Audio? {
+  if not window.supports("AudioContext") { return none }
+  context = AudioContext() catch _ { return none }
+  Audio { context, input: courtyard_acoustics(context) }
+}
+
+task warn_of_refusal {
+  run while @shows_refusal
+
+  // A browser may relent without being asked again.
+  if @audio?.context is some(context) {
+    context.on_statechange(_ => if context.state == :running { @shows_refusal = false })
   }
 
-  if @audio is some(audio) and audio.context.state != :running { resume(audio.context) }
+  _ = await toasts.show_with_button(
+    "Sound couldn’t start.",
+    "Play on",
+    kind: :warning,
+    duration: 0s,
+  )
+  @shows_refusal = false
 }
 
 action resume(context: AudioContext) {
   restart if running
 
-  await context.resume()
+  await context.resume() catch _ {
+    @held = none
+    @shows_refusal = true
+    return
+  }
+
+  @shows_refusal = false
   Clang { note, force, pan, struck_at } = @held.take() else return
   if Clock.monotonic() - struck_at < longest_hold { synthesize(note, force, pan) }
 }
