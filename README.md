@@ -36,6 +36,8 @@ The rules that the brief doesn't give:
 - Every courtyard shows its best score and any star beside the tune's title, once a throw has landed
   there.
 - Older saves keep their scores and stars, and count as having had no help.
+- The welcome and Next courtyard hide no railing. On a small screen, the welcome pushes the
+  courtyard down a little until play begins.
 - Leaving a courtyard calls off any drag, of the arrow or of a slider.
 - The second half of a double click or tap doesn't throw, if the first was on something else.
 - Notes that fall while the browser is starting its sound are dropped, except that the latest is

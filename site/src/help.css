@@ -1,12 +1,8 @@
 .welcome {
-  position: absolute;
-  top: 4cqw;
-  left: 50%;
-  translate: -50%;
+  z-index: 1;
   display: flex;
   align-items: center;
   gap: 2cqw;
-  width: max-content;
   max-width: 96%;
   padding: 1.6cqw 2.2cqw;
   border: 1px solid var(--edge);
@@ -20,7 +16,7 @@
 .welcome button { flex: none; font-weight: 700 }
 
 @container (width < 34rem) {
-  .welcome { top: 1cqw; padding-block: 1cqw }
+  .welcome { padding-block: 1cqw }
   .welcome button { width: 4.6rem; padding: 0.2rem; font-size: 0.75rem; line-height: 1.1; white-space: normal }
   .welcome :global(svg) { display: none }
 }

@@ -30,5 +30,5 @@ pub fn press(key: KeyEvent) {
   Window.focus("throw")
 
   // A small window can't show both that button and the courtyard.
-  Window.scroll_into_view("stage")
+  Window.scroll_into_view("picture")
 }

@@ -1,13 +1,21 @@
 /* A swipe here throws the ball, so this mustn't fill the window, or there'd be no way to scroll. */
 .stage {
-  position: relative;
+  /* The tallest railing, as far back as it can stand, stops just short of this much of the top. */
+  --above-railings: 13cqw;
   justify-self: center;
   width: min(100%, (100svh - 3rem) * 1100 / 730);
   container-type: inline-size;
-  overflow: clip;
-  border-radius: 14px;
-  box-shadow: 0 0 0 1px var(--edge);
   user-select: none;
+}
+
+.picture { position: relative; overflow: clip; border-radius: 14px; box-shadow: 0 0 0 1px var(--edge) }
+
+/* Whatever doesn't fit above the railings pushes the picture down. */
+.over-houses {
+  display: grid;
+  place-items: center;
+  min-height: var(--above-railings);
+  margin-bottom: calc(-1 * var(--above-railings));
 }
 
 .yard { position: absolute; inset: 0; width: 100%; cursor: crosshair; touch-action: none; will-change: transform }
@@ -16,6 +24,9 @@
   position: absolute;
   top: 1.2cqw;
   right: 1.2cqw;
+  height: min(2.75rem, var(--above-railings) - 1.2cqw);
+  min-height: 0;
+  padding-block: 0;
   box-shadow: 0 4px 18px #0008;
   font-weight: 700;
   animation: arrive 0.5s ease-out;

@@ -12,7 +12,16 @@ import ./scenery { Scenery }
 import ./weather { Leaves }
 
 pub view Stage() {
-  <div id="stage" class="stage">
+  <div class="stage">
+    if not game.has_begun {
+      <div class="over-houses"><Welcome/></div>
+    }
+    <Picture/>
+  </div>
+}
+
+view Picture() {
+  <div id="picture" class="picture">
     <Scenery applause={game.outcome?.score.percent else 0}/>
     <Leaves gale={game.yard.gale}/>
     <svg
@@ -30,7 +39,6 @@ pub view Stage() {
       <Uprights/>
       if game.trail is some(flown) { <Spots flown={flown}/> }
     </svg>
-    if not game.has_begun { <Welcome/> }
     if game.outcome?.score.percent == 100 {
       <button class="primary next" on.click={game.go_to(levels.after(game.level.number))}>
         "Next courtyard" <Icon name={icons.arrow_right}/>
