@@ -84,6 +84,13 @@ export async function launch(site, prelude) {
           if (exceptionDetails) throw new Error(result.description);
           return result.value;
         },
+        resize(width, height) {
+          const screen = { width, height, deviceScaleFactor: 1, mobile: false };
+          return send("Emulation.setDeviceMetricsOverride", screen, sessionId);
+        },
+
+        // Gives a PNG, in base64.
+        screenshot: async () => (await send("Page.captureScreenshot", {}, sessionId)).data,
         close: () => send("Target.closeTarget", { targetId }),
       };
     },

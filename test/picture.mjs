@@ -1,0 +1,51 @@
+#!/usr/bin/env node
+// Plays the built page in Chromium, and looks at the pixels that reach its screen.
+import assert from "node:assert/strict";
+import { readFile } from "node:fs/promises";
+import { after, test } from "node:test";
+import { launch } from "./chromium.mjs";
+
+const read = (name) => readFile(new URL(name, import.meta.url), "utf8");
+const chromium = await launch(process.env.SITE, (await read("studio.js")) + (await read("eye.js")));
+after(() => chromium.close());
+
+// Opens a courtyard, presses Hint or Show me, and makes a throw.
+async function play(yard, help, turn, power) {
+  const tab = await chromium.open(`/?yard=${yard}`);
+  await tab.resize(1500, 900);
+  await tab.run(`studio.click("${help}").then(() => studio.wait(4))`);
+  await tab.run(`studio.slide("Direction", ${turn})`);
+  await tab.run(`studio.slide("Power", ${power})`);
+  await tab.run(`studio.click("Throw").then(() => studio.wait(9)).then(eye.keepStill)`);
+  return tab;
+}
+
+async function colorsAt(tab, points) {
+  return tab.run(`eye.colorsAt(${JSON.stringify(points)}, "${await tab.screenshot()}")`);
+}
+
+const difference = (one, other) => Math.hypot(...one.map((channel, i) => channel - other[i]));
+const median = (numbers) => numbers.toSorted((a, b) => a - b)[numbers.length >> 1];
+
+// How much a line changes the picture at each point that's behind a railing, as a share of how much
+// it does in the open.
+async function strengthsBehindRailings(tab, line) {
+  const points = await tab.run(`eye.line("${line}")`);
+  await tab.run(`eye.showOnly("${line}")`);
+  const drawn = await colorsAt(tab, points);
+  await tab.run("eye.showOnly()");
+  const strengths = (await colorsAt(tab, points)).map((bare, i) => difference(bare, drawn[i]));
+
+  const usual = median(strengths.filter((_, i) => points[i].isInTheOpen));
+  assert.ok(usual > 80, `${line} is faint in the open`);
+  return strengths.filter((_, i) => points[i].isBehind).map((strength) => strength / usual);
+}
+
+test("in courtyard 12, the first trail and hint don't seem to pass through railings", async () => {
+  const tab = await play(12, "Hint", 0, 50);
+  for (const line of [".trail", ".chalk polyline"]) {
+    const strongest = Math.max(...(await strengthsBehindRailings(tab, line)));
+    assert.ok(0.2 < strongest && strongest < 0.5, `${line} keeps ${strongest} of its strength`);
+  }
+  await tab.close();
+});
