@@ -49,3 +49,26 @@ test("in courtyard 12, the first trail and hint don't seem to pass through raili
   }
   await tab.close();
 });
+
+// In each of these, the arrow, the trail and the chalk all pass behind a railing.
+const throws = [[12, 96, 100], [13, -100, 90], [210, 96, 100]];
+
+for (const [yard, turn, power] of throws) {
+  test(`in courtyard ${yard}, every line fades behind a railing, and still shows`, async () => {
+    const tab = await play(yard, "Show me", turn, power);
+    for (const line of [".shaft", ".trail", ".chalk polyline"]) {
+      const strongest = Math.max(...(await strengthsBehindRailings(tab, line)));
+      assert.ok(0.2 < strongest && strongest < 0.5, `${line} keeps ${strongest} of its strength`);
+    }
+    await tab.close();
+  });
+
+  test(`in courtyard ${yard}, every railing's foot shows in its note's color`, async () => {
+    const tab = await play(yard, "Hint", turn, power);
+    for (const { color, points } of await tab.run("eye.feet()")) {
+      const shown = (await colorsAt(tab, points)).filter((seen) => difference(seen, color) < 30);
+      assert.ok(shown.length > points.length / 2, `${shown.length} of ${points.length} points do`);
+    }
+    await tab.close();
+  });
+}
