@@ -20,7 +20,9 @@ names the courtyard, as in `?yard=10`, so you can send one to a friend. Your bes
 your browser.
 
 The rules that the brief doesn't give:
-- A railing is a short run of bars of one length, which ring as one note.
+- A railing is a short run of bars of one length, which ring as one note. Only its foot is solid,
+  and that's painted in its note's color. The trail, the chalk and the arrow's shaft fade where they
+  pass behind the bars.
 - A throw ends silently in the hedge, or after eight seconds, even in mid-air. The next has to wait
   until then. A throw counts only when it ends, so one that's left in the air is lost.
 - The score is 100 × the right notes ÷ the places in the line-up (right, wrong, missing and extra

@@ -40,8 +40,8 @@ pub view Help(on.close) {
     <p>
       <strong>"Throw."</strong>
       " Drag the arrow and let go, or press Escape to think again. The ball skims the ground, so aim"
-      " at a railing’s foot. The arrow is straight, but the ball bends the way the leaves blow."
-      " When you’re close, use the sliders."
+      " at a railing’s colored foot. A line fades where it only passes behind the bars. The arrow is"
+      " straight, but the ball bends the way the leaves blow. When you’re close, use the sliders."
     </p>
     <p>
       <strong>"Compare."</strong>

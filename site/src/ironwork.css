@@ -1,12 +1,18 @@
 path { stroke-linecap: round; stroke-linejoin: round }
 .railing { --enamel: hsl(var(--hue) 85% 70%) }
 .shadow { stroke: #3a2558; stroke-width: 4; opacity: 0.13 }
-.curb { stroke: #4a3f52; stroke-width: 9 }
-.bars { stroke: var(--iron); stroke-width: 3.8 }
+.bars { stroke: var(--iron); stroke-width: 3 }
 .sheen { stroke: #817b9f; stroke-width: 0.8; translate: -0.8px -0.6px }
 .spearheads { fill: var(--enamel); stroke: var(--iron); stroke-width: 1.5 }
 .plaque circle { fill: var(--enamel); stroke: var(--iron); stroke-width: 2.5 }
 .plaque text { fill: var(--iron); font-size: 16px; font-weight: 700; text-anchor: middle }
+
+/* Only the foot is solid, so it's the boldest part. Any wider, and it would touch a line that misses. */
+.curb { stroke: var(--iron); stroke-width: 17 }
+.curb-top { stroke: var(--enamel); stroke-width: 12; translate: 0 -0.8px }
+
+/* This is drawn in a mask, where its gray lets a third of a line show. */
+.silhouette { fill: #555; stroke: #555; stroke-width: 16; stroke-linejoin: round }
 
 /* A harder hit looks brighter too: it flashes whiter, shakes further and ripples wider. */
 .ringing { animation: shake 0.06s 6 alternate }

@@ -16,12 +16,12 @@ fn feet(railing: Railing) -> List<Point> {
   )
 }
 
-// The bars and their two cross rails. `rise` goes from the foot of a bar to its tip.
+// The bars and their cross rail. `rise` goes from the foot of a bar to its tip.
 fn frame(railing: Railing, rise: Point) -> Text {
   (from, to) = (project(railing.from), project(railing.to))
   bars = feet(railing).map(foot => "M{xy(foot)} l{xy(rise)}")
-  rails = [0.13, 0.8].map(level => "M{xy(from + rise * level)} L{xy(to + rise * level)}")
-  (bars + rails).join(" ")
+  rail = "M{xy(from + rise * 0.8)} L{xy(to + rise * 0.8)}"
+  (bars + [rail]).join(" ")
 }
 
 fn spearheads(railing: Railing, rise: Point) -> Text {
@@ -32,8 +32,17 @@ pub view Shadow(railing: Railing) {
   <path class="shadow" d={frame(railing, shadow_slope * bar_height(railing))}/>
 }
 
+// All of the picture that a railing stands in front of, from its foot to its spearheads.
+pub view Silhouette(railing: Railing) {
+  (from, to) = (project(railing.from), project(railing.to))
+  rise = vec2(0.0, -bar_height(railing) - 4.0)
+
+  <polygon class="silhouette" points={[from, to, to + rise, from + rise].map(xy).join(" ")}/>
+}
+
 pub view Ironwork(railing: Railing, ringing: Force?) {
   live rise = vec2(0.0, -bar_height(railing))
+  live foot = "M{xy(project(railing.from))} L{xy(project(railing.to))}"
 
   <g
     class="railing"
@@ -41,7 +50,8 @@ pub view Ironwork(railing: Railing, ringing: Force?) {
     style.--hue={railing.note.hue}
     style.--force={ringing else 0}
   >
-    <path class="curb" d="M{xy(project(railing.from))} L{xy(project(railing.to))}"/>
+    <path class="curb" d={@foot}/>
+    <path class="curb-top" d={@foot}/>
     <path class="bars" d={frame(railing, @rise)}/>
     <path class="sheen" d={frame(railing, @rise)}/>
     <path class="spearheads" d={spearheads(railing, @rise)}/>

@@ -15,18 +15,23 @@ pub view Ball(at: Point, is_ghost: Bool) {
 // The arrow is straight. Allowing for the gale is the player's job.
 pub view Arrow(aimed: Aim) {
   live from = project(throwing_spot)
-  live tip = project(aimed.arrow_tip())
-  live slope = (@tip.y - @from.y).atan2(@tip.x - @from.x).to_degrees()
 
   <g class="arrow">
     <ellipse cx={@from.x} cy={@from.y} rx="28" ry={28.0 * picture.squash}/>
-    <path class="shaft" d="M{xy(@from)} L{xy(@tip)}"/>
-    <path
-      class="head"
-      transform="translate({xy(@tip)}) rotate({@slope})"
-      d="M 4 0 l -19 9 l 4 -9 l -4 -9 Z"
-    />
+    <path class="shaft" d="M{xy(@from)} L{xy(project(aimed.arrow_tip()))}"/>
   </g>
+}
+
+pub view Arrowhead(aimed: Aim) {
+  live from = project(throwing_spot)
+  live tip = project(aimed.arrow_tip())
+  live slope = (@tip.y - @from.y).atan2(@tip.x - @from.x).to_degrees()
+
+  <path
+    class="arrow head"
+    transform="translate({xy(@tip)}) rotate({@slope})"
+    d="M 4 0 l -19 9 l 4 -9 l -4 -9 Z"
+  />
 }
 
 pub view Trail(flown: Flight) {
@@ -34,8 +39,11 @@ pub view Trail(flown: Flight) {
 }
 
 pub view Chalk(flown: Flight) {
+  <g class="chalk"><polyline points={outline(flown)}/></g>
+}
+
+pub view ChalkCrosses(flown: Flight) {
   <g class="chalk">
-    <polyline points={outline(flown)}/>
     for i, strike in flown.strikes key i {
       <path d="M{xy(project(flown.path[strike.tick]))} m-9,-7 l18,14 m0,-14 l-18,14"/>
     }

@@ -4,9 +4,9 @@ import icons { Icon }
 import ./dragging
 import ./game
 import ./help { Welcome }
-import ./ironwork { Ironwork, Shadow }
+import ./ironwork { Ironwork, Shadow, Silhouette }
 import ./levels
-import ./marks { Arrow, Ball, Chalk, Spots, Trail }
+import ./marks { Arrow, Arrowhead, Ball, Chalk, ChalkCrosses, Spots, Trail }
 import ./picture
 import ./scenery { Scenery }
 import ./weather { Leaves }
@@ -37,6 +37,7 @@ view Picture() {
     >
       <Floor/>
       <Uprights/>
+      if game.chalk is some(flown) { <ChalkCrosses flown={flown}/> }
       if game.trail is some(flown) { <Spots flown={flown}/> }
     </svg>
     if game.outcome?.score.percent == 100 {
@@ -47,12 +48,20 @@ view Picture() {
   </div>
 }
 
+// A line fades where it passes behind a railing. The arrow's head doesn't, since it's being aimed.
 view Floor() {
   <g>
     for i, railing in game.yard.railings key i { <Shadow railing={railing}/> }
-    if game.chalk is some(flown) { <Chalk flown={flown}/> }
-    if game.trail is some(flown) { <Trail flown={flown}/> }
-    <Arrow aimed={game.aimed}/>
+    <mask id="open-floor" maskUnits="userSpaceOnUse">
+      <rect width={picture.width} height={picture.height} fill="white"/>
+      for i, railing in game.yard.railings key i { <Silhouette railing={railing}/> }
+    </mask>
+    <g mask="url(#open-floor)">
+      if game.chalk is some(flown) { <Chalk flown={flown}/> }
+      if game.trail is some(flown) { <Trail flown={flown}/> }
+      <Arrow aimed={game.aimed}/>
+    </g>
+    <Arrowhead aimed={game.aimed}/>
   </g>
 }
 
