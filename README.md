@@ -79,9 +79,12 @@ game.stet).
 
 **The score uses the fewest edits** (scoring.stet, fewest_edits.stet).
 - Proved: the line-up holds both lists in order, no line-up has fewer edits, and none with as few
-  has more right notes. Only the phrase itself scores 100. One stray note, wherever it falls, adds at
-  most one edit. If the throw is otherwise perfect, every note of the phrase stays right and the
-  score is 75 or more. What's scored is the throw that was made, with the player's aim.
+  has more right notes. The score is the share of its places that are right, and only the phrase
+  itself scores 100. In a line-up of up to 100 places, a note that's marked right earns something.
+  No throw scores less than it did in an older save, where each edit cost a share of the longer list.
+- Proved: one stray note, wherever it falls, adds at most one edit. If the throw is otherwise
+  perfect, every note of the phrase stays right and the score is 75 or more. What's scored is the
+  throw that was made, with the player's aim.
 - Only tested: the choice among line-ups that tie on both edits and right notes.
 
 **Lengths set pitches, and harder hits sound brighter** (notes.stet, timbre.stet, speaker.stet).
@@ -91,8 +94,8 @@ game.stet).
   louder, and every overtone louder against the note's own. The synthesizer rings just those tones,
   all or none.
 - Only tested: that it does ring them, all that Web Audio then does, the tuning to concert pitch,
-  working out the ball's speed toward a railing, that no gale takes it past 800 cm a second, and
-  holding a note while sound starts.
+  working out the ball's speed toward a railing, that no gale takes it past 800 cm a second,
+  holding a note while sound starts, and what happens when it's refused.
 
 test/sound.mjs plays the built page in Chromium, and measures the samples that would reach the
 loudspeaker: how many notes there are, and their pitch, timing, loudness, brightness and side, and
@@ -104,12 +107,23 @@ scores rely on this, and it's only tested. The tests compare sixty courtyards, a
 that each number above 12 makes up, with the page's first version. slow/every-courtyard.sh compares
 all 9,999. Run it after any change to the physics, the tunes or the layout, or to Stet's version.
 
-**A best score is kept** (progress.stet).
+**No score or star is ever lost** (progress.stet).
 - Proved: recording a throw keeps the better score and any star, gives nothing more, and leaves the
   other courtyards alone. The first unsolved courtyard is the first without a score of 100.
-- Only tested: which throws the page records, and which of them earn a star.
+- Only tested: that the page records just the throws that end, and that older saves still open.
+- A browser has no lock on its storage, so if balls land in two tabs within a few milliseconds, one
+  score could be lost. Help is saved apart from the scores, so it can't overwrite one.
 
-Everything that the page draws, its controls and its storage are only tested.
+**No ball that's thrown after help earns a star** (round.stet, progress.stet, game.stet).
+- Proved: a throw is marked as unaided or not when the ball leaves, and nothing changes that mark
+  before it lands. It earns a star just when it's unaided and plays the phrase. Every hint, and every
+  Show me that plays, asks for the help to be remembered. Adding a courtyard to those that have had
+  help adds no other, and drops none.
+- Only tested: that the help is then saved, and that the mark comes from what's saved, across reloads
+  and tabs. progress.tests plays random sessions in two tabs against a plain model of the rules.
+
+Everything that the page draws, its controls and its storage are only tested. test/picture.mjs reads
+screenshots, to check that each railing's foot stands out and that lines fade behind the bars.
 
     stet prove --thorough
     stet test --thorough --scripts    # needs node and Chromium
