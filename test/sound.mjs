@@ -1,42 +1,9 @@
 #!/usr/bin/env node
 // Plays the built page in Chromium, and listens to the samples that reach its loudspeaker.
 import assert from "node:assert/strict";
-import { readFile } from "node:fs/promises";
-import { after, test } from "node:test";
-import { launch } from "./chromium.mjs";
-import { findNotes, lastAbove, peak } from "./ear.mjs";
-
-const studio = await readFile(new URL("studio.js", import.meta.url), "utf8");
-const chromium = await launch(process.env.SITE, studio);
-after(() => chromium.close());
-
-// A step is a line of JavaScript for the tab to run, a function that checks the tab, or a list.
-const click = (name) => `studio.click("${name}")`;
-const wait = (seconds) => `studio.wait(${seconds})`;
-const throwAt = (turn, power) => [
-  `studio.slide("Direction", ${turn})`,
-  `studio.slide("Power", ${power})`,
-  click("Throw"),
-];
-
-async function record(yard, ...steps) {
-  const tab = await chromium.open(`/?yard=${yard}`);
-  for (const step of steps.flat()) await (typeof step === "function" ? step(tab) : tab.run(step));
-  const [left, right] = (await tab.run("studio.render()")).map(
-    (channel) => new Float32Array(new Uint8Array(Buffer.from(channel, "base64")).buffer),
-  );
-  await tab.close();
-
-  assert.ok(peak(left) < 1 && peak(right) < 1, "the sound clips");
-  const notes = findNotes(left, right);
-  return { notes, names: notes.map((note) => note.name), right };
-}
-
-const firstPresses = {
-  "Listen": click("Listen"),
-  "Show me": click("Show me"),
-  "the winning throw": throwAt(57, 64),
-};
+import { test } from "node:test";
+import { lastAbove } from "./ear.mjs";
+import { chromium, click, firstPresses, record, throwAt, wait } from "./recording.mjs";
 
 for (const [name, press] of Object.entries(firstPresses)) {
   test(`a player who begins with ${name} hears the tune, in its rhythm`, async () => {
@@ -136,51 +103,4 @@ test("a browser that has no Web Audio can still play the game", async () => {
   }
   assert.equal(await tab.run(`document.querySelector(".percent")?.textContent`), "100%");
   await tab.close();
-});
-
-const pageText = "document.body.innerText";
-
-test("a browser that refuses to start sound is reported in plain words", async () => {
-  const tab = await chromium.open("/?yard=1");
-  for (const step of [`studio.refuseSound("won't resume")`, click("Listen"), wait(1)]) {
-    await tab.run(step);
-  }
-  assert.doesNotMatch(await tab.run(pageText), /Something went wrong/);
-  assert.match(await tab.run(pageText), /Sound couldn’t start/);
-  await tab.close();
-});
-
-const warnsOfSound = (isExpected) => async (tab) => {
-  const text = await tab.run(pageText);
-  assert.doesNotMatch(text, /Something went wrong/);
-  assert.equal(text.includes("Sound couldn’t start"), isExpected, text);
-};
-
-const hasWon = async (tab) => assert.match(await tab.run(pageText), /Note perfect!/);
-
-for (const how of ["won't resume", "won't open", "closes", "is missing"]) {
-  test(`if Web Audio ${how}, the page says so, plays on, and tries at each press`, async () => {
-    const refused = [`studio.refuseSound("${how}")`, ...throwAt(57, 64), wait(4), hasWon];
-    const refusedAgain = [warnsOfSound(true), click("Note 3, C"), wait(0.1), warnsOfSound(true)];
-    const retries = Object.values(firstPresses).map((press) => [press, "E D C"]);
-    for (const [press, tune] of [...retries, [click("Note 2, D"), "D"]]) {
-      const allowed = ["studio.allowSound()", press, wait(2), warnsOfSound(false)];
-      const { names } = await record(1, refused, refusedAgain, ...allowed);
-      assert.equal(names.join(" "), tune);
-    }
-  });
-}
-
-test("the warning stays while sound is tried again, and goes however it starts", async () => {
-  const refused = [`studio.refuseSound("won't resume")`, click("Listen"), wait(4)];
-  const trying = ["studio.allowSound()", "studio.holdSound()", click("Listen"), wait(4)];
-  for (const start of ["studio.freeSound()", "studio.startSoundUnasked()"]) {
-    await record(1, refused, trying, warnsOfSound(true), start, wait(1), warnsOfSound(false));
-  }
-});
-
-test("a warning that's been dismissed comes back at the next refusal", async () => {
-  const refused = [click("Listen"), wait(1), warnsOfSound(true)];
-  const dismissed = [click("Play on"), wait(1), warnsOfSound(false)];
-  await record(1, `studio.refuseSound("won't resume")`, refused, dismissed, refused);
 });
