@@ -28,7 +28,7 @@ claim never uses Speaker.clang except [game.play_on, game.try_note]
 // No handler can drop a throw or wipe the chalk, except by leaving for another courtyard.
 claim never uses Round.new except [game.first_visit, game.enter]
 
-// No hint goes unremembered, and only a throw that ends gives a score.
+// No handler can give a hint without remembering it, or record a score of its own.
 claim never uses Round.take_hint except [game.take_hint]
 claim never uses Progress.record except [game.advance]
 
