@@ -48,6 +48,32 @@ The rules that the brief doesn't give:
   would make a sound tries again, and the message goes once sound starts. Play on hides it until the
   next refusal. A browser that only keeps the page waiting hasn't refused.
 
+### The notebook
+
+Each courtyard has a notebook of your throws, newest first, with each one's direction, power, notes
+and score. Choose an entry to go back to it: your aim is set to it, and its trail, line-up and score
+show as they did when it landed. **B** chooses the best. **Replay**, or **R**, plays the throw whose
+result is showing, with a blue ball. The best entry's path lies on the ground as a faint blue band.
+
+- A throw goes in when it lands, even a silent one. Listen, Show me and a throw that's left in the
+  air add nothing.
+- There's one entry for each aim. Throwing that aim again moves it to the front, with any pin.
+- The best is the entry with the highest score, and the newest of equals, even at 0%.
+- Up to three entries can be pinned in a courtyard. A fourth is refused, and the page says why.
+- A notebook holds eight entries. When a ninth lands, the best is chosen among all nine, and the
+  oldest that's neither best nor pinned goes.
+- Choosing makes no sound, and calls off any drag of the arrow. A replay leaves your aim and its
+  result as they are. Neither counts as a throw or as help, or reorders the notebook. Both bring the
+  courtyard into view.
+- Throw, Listen, Show me, Replay, choosing and leaving each cut a replay short. Choosing and Replay
+  cut Listen and Show me short. While your own ball is in the air they do nothing, though pins can
+  still be changed.
+- Notebooks and pins are saved in the browser, and a change in one tab shows in the others. If
+  another tab pushes out the entry that you chose, its result stays in view and can be replayed.
+- Coming back to a courtyard starts straight at power 50, with no result showing.
+- Older saves start with empty notebooks, so the score by the title may be higher than any entry's.
+- A saved notebook that can't be read counts as empty, and costs no score, star or record of help.
+
 ## The rules that it keeps
 
 The .stet and .tests files named here are in site/src. A proof covers the calls that return, and
