@@ -1,0 +1,102 @@
+// The throws that are remembered in one courtyard. An aim always makes the same throw there, so an
+// entry is only its aim, and the rest is worked out again from that.
+import ./aim { Aim }
+import ./scoring { Percent }
+
+pub const most_entries = 8
+pub const most_pins = 3
+
+// The newest aim is first.
+pub type Notebook { pub readonly aims: List<Aim>, pub readonly pins: List<Aim> }
+  claim @aims.size <= most_entries and has_no_repeats(@aims)
+  claim @pins.size <= most_pins and has_no_repeats(@pins)
+  claim every pin in @pins { @aims.has(pin) }
+
+spec fn has_no_repeats(aims: [Aim]) -> Bool {
+  every later in 0..aims.size {
+    every earlier in 0..later { aims[earlier] != aims[later] }
+  }
+}
+
+pub fn Notebook.new() -> Notebook { Notebook { aims: [], pins: [] } }
+
+// Where the highest score is, in a list that has the newest first. Of equals, it's the newest.
+pub fn best_of(percents: [Percent]) -> Int? {
+  claim (result is none) == percents.is_empty()
+  claim if result is some(best) {
+    0 <= best < percents.size and every i, percent in percents {
+      if i < best { percent < percents[best] } else { percent <= percents[best] }
+    }
+  }
+
+  highest = try percents.max()
+  percents.find(highest)
+}
+
+// Puts a throw that has landed at the front.
+pub fn Notebook.add(edit self, landed: Aim, percent_of: pure fn(Aim) -> Percent) {
+  spec all = [landed] + (old @aims).filter(aimed => aimed != landed)
+  claim @aims.first() == landed and @pins == old @pins
+  claim if all.size <= most_entries {
+    @aims == all
+  } else {
+    any gone in 0..all.size {
+      @aims == all[..gone] + all[gone + 1..]
+        and not is_protected(all, gone, @pins, percent_of)
+        and every older in gone + 1..all.size { is_protected(all, older, @pins, percent_of) }
+    }
+  }
+
+  // Whatever goes, a throw that's as good is left to go back to.
+  claim every before in old @aims {
+    any kept in @aims { percent_of(kept) >= percent_of(before) }
+  }
+
+  var aims = [landed] + @aims.filter(aimed => aimed != landed)
+  if aims.size > most_entries {
+    best = aims[best_of(aims.map(percent_of)) else panic("a full notebook has a best")]
+    oldest = aims.find_last_where(aimed => aimed != best and not @pins.has(aimed))
+    _ = aims.remove(oldest else panic("only four entries can be best or pinned"))
+  }
+
+  @aims = aims
+}
+
+// It's pinned, or it beats every newer throw and no older one beats it.
+spec fn is_protected(
+  aims: [Aim],
+  at: Int,
+  pins: [Aim],
+  percent_of: pure fn(Aim) -> Percent,
+) -> Bool {
+  pins.has(aims[at]) or every i, other in aims {
+    if i < at {
+      percent_of(other) < percent_of(aims[at])
+    } else {
+      percent_of(other) <= percent_of(aims[at])
+    }
+  }
+}
+
+// Returns false if there's no pin to spare. An entry that has just gone needs none.
+pub fn Notebook.pin(edit self, aimed: Aim) -> Bool {
+  spec is_new = old @aims.has(aimed) and not old @pins.has(aimed)
+  claim result == not (is_new and old @pins.size == most_pins)
+  claim @pins == if is_new and result { old @pins + [aimed] } else { old @pins }
+  claim @aims == old @aims
+
+  if @pins.has(aimed) or not @aims.has(aimed) { return true }
+  if @pins.size == most_pins { return false }
+  @pins.push(aimed)
+  true
+}
+
+pub fn Notebook.unpin(edit self, aimed: Aim) {
+  claim every other: Aim {
+    @pins.has(other) == (other != aimed and old @pins.has(other))
+  }
+
+  claim @aims == old @aims
+
+  @pins.retain(pin => pin != aimed)
+}
