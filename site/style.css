@@ -11,6 +11,7 @@
   --cream: #fbf0da;
   --dim: #b4aecb;
   --lamp: #f3bd5b;
+  --memory: #8fc1ff;
   --iron: #1d1a2b;
 }
 

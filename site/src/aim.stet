@@ -1,5 +1,6 @@
 // An aim is two whole numbers, so that a player can repeat any throw exactly, including the
 // recorded one.
+import json { Json }
 import ./courtyard { Point, bearing, throwing_spot }
 
 pub const widest_turn = 170
@@ -9,6 +10,7 @@ pub type Turn = Int where -widest_turn <= it <= widest_turn
 pub type Power = Int where 1 <= it <= 100
 
 pub data Aim { turn: Turn = 0, power: Power = 50 }
+pub Aim is Json
 
 pub fn Aim.degrees(self) -> F64 { F64(@turn) / 2.0 }
 

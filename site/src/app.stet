@@ -3,9 +3,11 @@ import widgets/toasts { ToastList }
 import widgets/tooltips { Tooltips }
 import ./controls { Controls }
 import ./dragging
+import ./entries { Entries }
 import ./game
 import ./help { Help }
 import ./keys
+import ./notebook { Notebook }
 import ./phrase { Phrase }
 import ./progress { Progress }
 import ./round { Round }
@@ -31,6 +33,9 @@ claim never uses Round.new except [game.first_visit, game.enter]
 // No handler can give a hint without remembering it, or record a score of its own.
 claim never uses Round.take_hint except [game.take_hint]
 claim never uses Progress.record except [game.advance]
+
+// Nothing but a landing adds to a notebook or reorders it.
+claim never uses Notebook.add except [game.advance]
 
 view Page() {
   var shows_songbook = false
@@ -61,6 +66,7 @@ view Page() {
       <Controls/>
       <Verdict/>
     </aside>
+    <Entries/>
     if @shows_songbook { <Songbook on.close={@shows_songbook = false}/> }
     if @shows_help { <Help on.close={@shows_help = false}/> }
     <ToastList/>

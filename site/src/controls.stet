@@ -61,7 +61,7 @@ fn keep_arrows(event: KeyEvent) {
   if event.key.starts_with("Arrow") { event.stop_propagation() }
 }
 
-fn direction(aimed: Aim) -> Text {
+pub fn direction(aimed: Aim) -> Text {
   if aimed.turn == 0 { return "straight" }
   side = if aimed.turn < 0 { "left" } else { "right" }
   "{aimed.degrees().abs().to_fixed(1)}° {side}"

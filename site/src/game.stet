@@ -6,9 +6,11 @@ import ./courtyard
 import ./dragging
 import ./flight { Force, Strike }
 import ./levels { Number }
+import ./notebook
 import ./notes { Note }
 import ./progress { Helped, Progress }
 import ./round { Round }
+import ./shelf { Shelf }
 import ./speaker { Speaker }
 
 // A note that's still ringing. If no railing was struck, all that are tuned to it ring in sympathy.
@@ -19,6 +21,9 @@ pub live saved_progress = @saved.value
 
 // This has its own slot, so that a hint in one tab can't overwrite a score that lands in another.
 live helped = storage.slot("helped", Helped {})
+
+// So do the notebooks, so that no damage to them can cost a score or a record of help.
+live shelved = storage.slot("notebooks", Shelf {})
 
 pub var visit = first_visit()
 pub var aimed = Aim {}
@@ -36,6 +41,12 @@ pub live can_earn_star = @is_unaided and @saved_progress.best(@level.number)?.ha
 
 // The last throw's result is put away while the next is in the air.
 pub live outcome = if @is_throwing { none } else { @visit.latest }
+
+live book = @shelved.value.notebook(@level.number)
+pub live entries = @book.aims.map(aimed => round.recall(@level, aimed))
+
+pub live best_entry =
+  notebook.best_of(@entries.map(entry => entry.score.percent)).map(i => @entries[i])
 
 // The latest note that's ringing in this railing.
 pub fn chime_in(railing: Int, note: Note) -> Chime? {
@@ -166,11 +177,21 @@ fn play_on(time: Duration) {
 }
 
 fn advance(time: Duration) {
-  was_throwing = @is_throwing
+  was_playing = @visit.playing?.activity
   play_on(time)
-  if was_throwing and not @is_throwing and @visit.earned() is some(best) {
+  if was_playing is some(:throwing(thrown, _))
+      and not @is_throwing
+      and @visit.earned() is some(best) {
     @saved.change(it => it.record(best))
+    note_down(thrown)
   }
+}
+
+fn note_down(landed: Aim) {
+  here = @level
+  @shelved.change(it => it.change(here.number, book => {
+    book.add(landed, aimed => round.recall(here, aimed).score.percent)
+  }))
 }
 
 task perform {

@@ -1,5 +1,6 @@
 // The throws that are remembered in one courtyard. An aim always makes the same throw there, so an
 // entry is only its aim, and the rest is worked out again from that.
+import json { Json }
 import ./aim { Aim }
 import ./scoring { Percent }
 
@@ -8,9 +9,11 @@ pub const most_pins = 3
 
 // The newest aim is first.
 pub type Notebook { pub readonly aims: List<Aim>, pub readonly pins: List<Aim> }
-  claim @aims.size <= most_entries and has_no_repeats(@aims)
-  claim @pins.size <= most_pins and has_no_repeats(@pins)
-  claim every pin in @pins { @aims.has(pin) }
+  claim @aims.size <= most_entries and @pins.size <= most_pins
+  // allow(slow-guard): a saved notebook's sizes have been tested by now
+  claim has_no_repeats(@aims) and has_no_repeats(@pins) and every pin in @pins { @aims.has(pin) }
+
+pub Notebook is Json { is_saved = true }
 
 spec fn has_no_repeats(aims: [Aim]) -> Bool {
   every later in 0..aims.size {

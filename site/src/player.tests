@@ -45,3 +45,11 @@ pub fn bests(tab: BrowserTab) -> List<Text> {
 }
 
 pub fn best_by_title(tab: BrowserTab) -> List<Text> { tab.texts(css(".phrase h2 + .best")) }
+
+// In courtyard 1 these play E D C E for 75%, and E D C.
+pub fn throw_near_miss(tab: BrowserTab) { throw_at(tab, 50, 64) }
+pub fn throw_win(tab: BrowserTab) { throw_at(tab, 57, 64) }
+
+pub fn noted_aims(tab: BrowserTab) -> List<Text> { tab.texts(css(".entry .aimed")) }
+pub fn noted_scores(tab: BrowserTab) -> Text { tab.texts(css(".entry .share")).join(" ") }
+pub fn best_noted(tab: BrowserTab) -> List<Text> { tab.texts(css(".entry:has(.best-mark) .aimed")) }

@@ -17,7 +17,25 @@ spec fn Performance.aim(self, level: Level) -> Aim {
   if @activity is :throwing(aimed, _) { aimed } else { level.puzzle.solution }
 }
 
-pub data Attempt { aimed: Aim, is_unaided: Bool, flown: Flight, score: Score }
+// A throw has either just landed, or been made again from its entry in the notebook.
+pub type Source = landing(is_unaided: Bool) | notebook
+
+pub data Attempt { aimed: Aim, source: Source, flown: Flight, score: Score }
+
+spec fn Attempt.is_real(self, level: Level) -> Bool {
+  identical(@flown, flight.throw(level.puzzle.yard, @aimed))
+    and @score == scoring.score(level.puzzle.phrase(), @flown.notes())
+    and (@score.percent == 100) == (@flown.notes() == level.puzzle.phrase())
+}
+
+// The throw that an entry in this courtyard's notebook stands for.
+pub fn recall(level: Level, aimed: Aim) -> Attempt {
+  claim result.aimed == aimed and result.source == :notebook and result.is_real(level)
+
+  flown = flight.throw(level.puzzle.yard, aimed)
+  score = scoring.score(level.puzzle.phrase(), flown.notes())
+  Attempt { aimed, source: :notebook, flown, score }
+}
 
 pub type Round {
   pub readonly level: Level,
@@ -32,11 +50,7 @@ pub type Round {
   claim if @playing is some(now) {
     identical(now.playback.flown, flight.throw(@level.puzzle.yard, now.aim(@level)))
   }
-  claim if @latest is some(attempt) {
-    identical(attempt.flown, flight.throw(@level.puzzle.yard, attempt.aimed))
-      and attempt.score == scoring.score(@level.puzzle.phrase(), attempt.flown.notes())
-      and (attempt.score.percent == 100) == (attempt.flown.notes() == @level.puzzle.phrase())
-  }
+  claim if @latest is some(attempt) { attempt.is_real(@level) }
 
 pub fn Round.new(level: Level) -> Round { Round { level } }
 
@@ -78,17 +92,19 @@ pub fn Round.trail(self) -> Flight? {
   }
 }
 
-// The score and any star that the last throw to land has earned.
+// The score and any star that the result has earned. One from the notebook earns nothing.
 pub fn Round.earned(self) -> Best? {
   claim match (@latest, result) {
-    (some(landed), some(best)) => best.number == @level.number
+    (some(landed), some(best)) => landed.source is :landing(is_unaided)
+      and best.number == @level.number
       and best.percent == landed.score.percent
-      and best.has_star == (landed.is_unaided and landed.flown.notes() == @level.puzzle.phrase())
-    (none, none) => true
-    else => false
+      and best.has_star == (is_unaided and landed.flown.notes() == @level.puzzle.phrase())
+    (some(recalled), none) => recalled.source == :notebook
+    (none, _) => result is none
   }
 
-  Attempt { score, is_unaided, .. } = try @latest
+  Attempt { score, source, .. } = try @latest
+  :landing(is_unaided) = source else return none
   has_star = score.percent == 100 and is_unaided
   Best { number: @level.number, percent: score.percent, has_star }
 }
@@ -162,7 +178,7 @@ pub fn Round.advance(edit self, time: Duration) -> List<Strike> {
   claim if old @playing is some(before)
       and before.activity is :throwing(thrown, was_unaided)
       and @playing is none {
-    @latest?.aimed == thrown and @latest?.is_unaided == was_unaided
+    @latest?.aimed == thrown and @latest?.source == :landing(was_unaided)
   } else {
     identical(@latest, old @latest)
   }
@@ -192,7 +208,7 @@ pub fn Round.advance(edit self, time: Duration) -> List<Strike> {
   if now.activity is :throwing(aimed, is_unaided) {
     flown = now.playback.flown
     score = scoring.score(@level.puzzle.phrase(), flown.notes())
-    @latest = Attempt { aimed, is_unaided, flown, score }
+    @latest = Attempt { aimed, source: :landing(is_unaided), flown, score }
   }
 
   @playing = none

@@ -1,0 +1,37 @@
+.notebook { grid-template-rows: auto minmax(0, 1fr); gap: 0.3rem; padding: 0.5rem 0.6rem }
+.eyebrow { padding-inline: 0.4rem; font-family: inherit; font-weight: 400 }
+.purpose { align-self: center; margin: 0; padding: 0.4rem; color: var(--dim); text-align: center }
+
+ol {
+  display: grid;
+  grid-template-columns: repeat(auto-fill, minmax(12.5rem, 1fr));
+  grid-auto-rows: max-content;
+  gap: 0.3rem;
+  margin: 0;
+  padding: 0;
+  overflow-y: auto;
+  list-style: none;
+}
+
+.entry { display: flex; margin: 0; border: 1px solid var(--edge); border-radius: var(--radius); background: var(--night) }
+
+.recall {
+  display: grid;
+  grid-template-columns: minmax(0, 1fr) auto;
+  align-content: start;
+  gap: 0.15rem 0.3rem;
+  flex: 1;
+  min-width: 0;
+  padding: 0.3rem 0.5rem;
+  color: var(--dim);
+  font-size: 0.8rem;
+  line-height: 1.2;
+  font-variant-numeric: tabular-nums;
+}
+
+b { color: var(--cream); font-weight: 600 }
+.worth { grid-area: 1 / 2 / 3; display: grid; align-content: start; justify-items: end; gap: 0.25rem }
+.share { color: var(--lamp) }
+.best-mark { padding: 0.05rem 0.25rem; border-radius: 4px; background: var(--memory); color: var(--iron); font-size: 0.65rem; font-weight: 700 }
+.played { display: flex; flex-wrap: wrap; align-items: center; gap: 2px; min-height: 1.15rem }
+.disc { width: 1.15rem; height: 1.15rem; font-size: 0.7rem }

@@ -1,0 +1,39 @@
+// The panel that lists this courtyard's notebook.
+import ./controls { direction }
+import ./game
+import ./round { Attempt }
+
+pub view Entries() {
+  <section class="panel notebook" aria-labelledby="notebook-title">
+    <h2 id="notebook-title" class="eyebrow">"Notebook"</h2>
+    if game.entries.is_empty() {
+      <p class="purpose">
+        "Each throw is noted here when it lands, so that you can go back to a near miss and adjust it."
+      </p>
+    } else {
+      <ol>
+        for entry in game.entries key (entry.aimed.turn, entry.aimed.power) {
+          <Entry entry={entry}/>
+        }
+      </ol>
+    }
+  </section>
+}
+
+view Entry(entry: Attempt) {
+  <li class="entry">
+    <div class="recall">
+      <span class="aimed"><b>{direction(entry.aimed)}</b>" at "<b>"{entry.aimed.power}"</b></span>
+      <span class="worth">
+        <b class="share">"{entry.score.percent}%"</b>
+        if game.best_entry?.aimed == entry.aimed { <small class="best-mark">"Best"</small> }
+      </span>
+      <span class="played">
+        for i, strike in entry.flown.strikes key i {
+          <span class="disc" style.--hue={strike.note.hue}>{strike.note.label}</span>
+        }
+        if entry.flown.strikes.is_empty() { <span>"No notes"</span> }
+      </span>
+    </div>
+  </li>
+}

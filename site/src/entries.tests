@@ -1,0 +1,79 @@
+import test_tabs { BrowserTab, css, open_tab, wait }
+import ./player {
+  Earpiece, aim_at, best_noted, noted_aims, noted_scores, shown_aim, throw_at, throw_near_miss,
+  throw_win,
+}
+import ./speaker { Speaker }
+
+with test_tabs, Speaker = Earpiece {}
+
+fn open_courtyard(number: Int) -> BrowserTab {
+  tab = open_tab("/?yard={number}")
+  tab.set_frame_rate(10)
+  tab
+}
+
+fn says_its_purpose(tab: BrowserTab) -> Bool {
+  tab.has_text(css(".notebook"), "go back to a near miss")
+}
+
+test "each aim is noted once, newest first, and is still there after a reload" {
+  tab = open_courtyard(1)
+  expect says_its_purpose(tab)
+  throw_near_miss(tab)
+  throw_at(tab, 0, 50)
+  throw_at(tab, 40, 50)
+  expect noted_aims(tab) == ["20.0° right at 50", "straight at 50", "25.0° right at 64"]
+  expect tab.texts(css(".played")) == ["E", "No notes", "E D C E"] and not says_its_purpose(tab)
+  expect noted_scores(tab) == "33% 0% 75%" and best_noted(tab) == ["25.0° right at 64"]
+  throw_near_miss(tab)
+  expect noted_scores(tab) == "75% 33% 0%"
+  tab.reload()
+  expect noted_scores(tab) == "75% 33% 0%" and best_noted(tab) == ["25.0° right at 64"]
+  expect shown_aim(tab) == ["straight", "50"] and tab.count(css(".percent, .trail")) == 0
+  tab.click("Songbook")
+  tab.click(css(".tune:nth-child(2)"))
+  expect noted_aims(tab).is_empty() and says_its_purpose(tab)
+  tab.back()
+  expect noted_scores(tab) == "75% 33% 0%"
+}
+
+test "of equal scores, the newest is the best" {
+  tab = open_courtyard(1)
+  throw_at(tab, 40, 50)
+  throw_at(tab, 140, 50)
+  expect tab.texts(css(".played")) == ["D", "E"] and best_noted(tab) == ["70.0° right at 50"]
+  throw_at(tab, 40, 50)
+  throw_at(tab, 0, 50)
+  expect noted_scores(tab) == "0% 33% 33%" and best_noted(tab) == ["20.0° right at 50"]
+}
+
+test "Listen, Show me and a throw that's left in the air add nothing" {
+  tab = open_courtyard(1)
+  tab.click(each("Listen", "Show me"))
+  wait(9s)
+  aim_at(tab, 57, 64)
+  tab.click("Throw")
+  wait(1s)
+  if each(true, false) {
+    tab.reload()
+  } else {
+    tab.click("Songbook")
+    tab.click(css(".tune:nth-child(2)"))
+    wait(9s)
+    expect noted_aims(tab).is_empty()
+    tab.back()
+  }
+
+  wait(9s)
+  expect noted_aims(tab).is_empty()
+}
+
+test "the aim that's noted is the one that was thrown, wherever the arrow has gone since" {
+  tab = open_courtyard(1)
+  aim_at(tab, 50, 64)
+  tab.click("Throw")
+  aim_at(tab, 0, 10)
+  wait(9s)
+  expect noted_aims(tab) == ["25.0° right at 64"]
+}

@@ -1,0 +1,97 @@
+import test_tabs { BrowserTab, open_blank_tab, open_tab, wait }
+import ./player {
+  Earpiece, aim_at, best_by_title, best_noted, bests, noted_aims, noted_scores, throw_at,
+  throw_near_miss, throw_win,
+}
+import ./speaker { Speaker }
+
+with test_tabs, Speaker = Earpiece {}
+
+const near_miss = `{"turn":50,"power":64}`
+const starred = `{"bests":[{"number":1,"percent":100,"has_star":true}]}`
+
+fn book_of(aims: Str, pins: Str = "") -> Text { "\{\"aims\":[{aims}],\"pins\":[{pins}]\}" }
+
+// The aims that are so many half degrees to the right, counting from 1.
+fn some_aims(count: Int) -> Text {
+  List.filled_by(count, i => "\{\"turn\":{i + 1},\"power\":50\}").join(",")
+}
+
+fn shelf_of(first: Str, second: Str) -> Text {
+  "\{\"notebooks\":\{\"1\":{first},\"2\":{second}\}\}"
+}
+
+test "a made-up tune's notebook is saved too" {
+  tab = open_tab("/?yard=13")
+  throw_at(tab, -20, 82)
+  tab.reload()
+  expect noted_aims(tab) == ["10.0° left at 82"] and noted_scores(tab) == "50%"
+}
+
+test "a save from before notebooks keeps its star, and starts with an empty one" {
+  tab = open_blank_tab()
+  tab.store(:local, "progress", starred)
+  tab.visit("/?yard=1")
+  expect noted_aims(tab).is_empty()
+  throw_near_miss(tab)
+  expect best_noted(tab) == ["25.0° right at 64"] and best_by_title(tab) == ["★ 100%"]
+}
+
+test "a notebook that can't be read is empty, and costs no other its entries" {
+  damaged = each(
+    "null",
+    `"torn out"`,
+    book_of(`{"turn":171,"power":50}`),
+    book_of(some_aims(9)),
+    book_of("{near_miss},{near_miss}"),
+    book_of(some_aims(4), pins: some_aims(4)),
+    book_of(some_aims(1), pins: near_miss),
+  )
+
+  tab = open_blank_tab()
+  tab.set_frame_rate(10)
+  tab.store(:local, "notebooks", shelf_of(damaged, book_of(near_miss)))
+  tab.visit("/?yard=1")
+  expect noted_aims(tab).is_empty()
+  throw_at(tab, 0, 50)
+  tab.reload()
+  expect noted_aims(tab) == ["straight at 50"]
+  tab.visit("/?yard=2")
+  expect noted_aims(tab) == ["25.0° right at 64"]
+}
+
+test "notebooks that can't be read cost no score, star or record of help" {
+  tab = open_blank_tab()
+  tab.store(:local, "progress", starred)
+  tab.store(:local, "helped", `{"numbers":[2]}`)
+  tab.store(:local, "notebooks", each(`{"notebooks":{"1":{"ai`, "[]"))
+  tab.visit("/?yard=2")
+  expect noted_aims(tab).is_empty()
+  throw_at(tab, -46, 82)
+  tab.reload()
+  expect noted_scores(tab) == "100%" and bests(tab) == ["★ 100%", "100%"]
+}
+
+test "a notebook that can't be saved still lasts while the page is open" {
+  tab = open_tab("/")
+  tab.set_storage_full(true)
+  throw_near_miss(tab)
+  throw_at(tab, 0, 50)
+  expect noted_scores(tab) == "0% 75%"
+}
+
+test "two tabs whose balls are in the air together both have them noted" {
+  (first, second) = (open_tab("/"), open_tab("/"))
+  aim_at(first, 50, 64)
+  first.click("Throw")
+  throw_win(second)
+  expect noted_aims(first).sorted() == ["25.0° right at 64", "28.5° right at 64"]
+  expect noted_aims(second) == noted_aims(first)
+}
+
+test "a tab that was frozen doesn't overwrite what another has noted" {
+  tab = open_tab("/")
+  tab.store(:local, "notebooks", shelf_of(book_of(near_miss), book_of("")), is_heard: false)
+  throw_at(tab, 0, 50)
+  expect noted_scores(tab) == "0% 75%"
+}
