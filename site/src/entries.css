@@ -35,3 +35,12 @@ b { color: var(--cream); font-weight: 600 }
 .best-mark { padding: 0.05rem 0.25rem; border-radius: 4px; background: var(--memory); color: var(--iron); font-size: 0.65rem; font-weight: 700 }
 .played { display: flex; flex-wrap: wrap; align-items: center; gap: 2px; min-height: 1.15rem }
 .disc { width: 1.15rem; height: 1.15rem; font-size: 0.7rem }
+
+.pin { display: grid; place-items: center; flex: none; width: 1.75rem; height: auto; min-height: 0; padding: 0; color: var(--dim) }
+.pin :global(svg) { rotate: 45deg }
+.pin[aria-pressed="true"] { color: var(--lamp) }
+.pin[aria-pressed="true"] :global(svg) { rotate: none; fill: currentColor }
+
+@media (pointer: coarse) {
+  .pin { width: 2.75rem }
+}

@@ -1,4 +1,5 @@
 // The panel that lists this courtyard's notebook.
+import icons { Icon }
 import ./controls { direction }
 import ./game
 import ./round { Attempt }
@@ -21,6 +22,9 @@ pub view Entries() {
 }
 
 view Entry(entry: Attempt) {
+  live name = "{direction(entry.aimed)} at power {entry.aimed.power}"
+  live is_pinned = game.pins.has(entry.aimed)
+
   <li class="entry">
     <div class="recall">
       <span class="aimed"><b>{direction(entry.aimed)}</b>" at "<b>"{entry.aimed.power}"</b></span>
@@ -35,5 +39,13 @@ view Entry(entry: Attempt) {
         if entry.flown.strikes.is_empty() { <span>"No notes"</span> }
       </span>
     </div>
+    <button
+      class="plain pin"
+      aria-label="Pin {@name}"
+      aria-pressed={@is_pinned}
+      on.click={if @is_pinned { game.unpin(entry.aimed) } else { game.pin(entry.aimed) }}
+    >
+      <Icon name={icons.pin}/>
+    </button>
   </li>
 }

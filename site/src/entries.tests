@@ -1,7 +1,7 @@
 import test_tabs { BrowserTab, css, open_tab, wait }
 import ./player {
-  Earpiece, aim_at, best_noted, noted_aims, noted_scores, shown_aim, throw_at, throw_near_miss,
-  throw_win,
+  Earpiece, aim_at, best_noted, noted_aims, noted_scores, pinned, shown_aim, throw_at,
+  throw_near_miss, throw_win,
 }
 import ./speaker { Speaker }
 
@@ -76,4 +76,49 @@ test "the aim that's noted is the one that was thrown, wherever the arrow has go
   aim_at(tab, 0, 10)
   wait(9s)
   expect noted_aims(tab) == ["25.0° right at 64"]
+}
+
+fn refuses_pin(tab: BrowserTab) -> Bool {
+  tab.is_visible("A notebook has only three pins. Unpin one first.")
+}
+
+fn to_the_left(degrees: [Int]) -> List<Text> { degrees.map(angle => "{angle}.0° left at 50") }
+
+test "a full notebook keeps its best and its pins, and a fourth pin is refused" {
+  set_time_limit(120s)
+  tab = open_courtyard(1)
+  throw_near_miss(tab)
+  throw_at(tab, -40, 50)
+  tab.click("Pin 20.0° left at power 50")
+  for degrees in [80, 70, 60, 50, 40, 30, 10] { throw_at(tab, -2 * degrees, 50) }
+  expect noted_aims(tab) == to_the_left([10, 30, 40, 50, 60, 70, 20]) + ["25.0° right at 64"]
+  throw_win(tab)
+  expect noted_aims(tab) == ["28.5° right at 64"] + to_the_left([10, 30, 40, 50, 60, 70, 20])
+  expect best_noted(tab) == ["28.5° right at 64"]
+
+  tab.click("Pin 10.0° left at power 50")
+  tab.click("Pin 30.0° left at power 50")
+  expect not refuses_pin(tab)
+  for _ in 0..2 { tab.click("Pin 40.0° left at power 50") }
+  expect refuses_pin(tab) and tab.count(css(".toast")) == 1
+  expect pinned(tab) == to_the_left([10, 30, 20])
+  tab.click("Pin 30.0° left at power 50")
+  expect not refuses_pin(tab)
+  tab.click("Pin 40.0° left at power 50")
+  tab.reload()
+  expect pinned(tab) == to_the_left([10, 40, 20])
+}
+
+test "two tabs share one notebook, and an aim that's thrown again keeps its pin" {
+  (first, second) = (open_courtyard(1), open_courtyard(1))
+  throw_near_miss(first)
+  throw_at(second, 0, 50)
+  throw_at(first, 40, 50)
+  for tab in [first, second] { expect noted_scores(tab) == "33% 0% 75%" }
+  second.click("Pin straight at power 50")
+  expect pinned(first) == ["straight at 50"] and noted_scores(first) == "33% 0% 75%"
+  throw_at(first, 0, 50)
+  for tab in [first, second] {
+    expect noted_scores(tab) == "0% 33% 75%" and pinned(tab) == ["straight at 50"]
+  }
 }

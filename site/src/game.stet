@@ -1,6 +1,7 @@
 // The page's state, and what a player can do to it.
 import router
 import storage
+import widgets/toasts
 import ./aim { Aim }
 import ./courtyard
 import ./dragging
@@ -43,6 +44,7 @@ pub live can_earn_star = @is_unaided and @saved_progress.best(@level.number)?.ha
 pub live outcome = if @is_throwing { none } else { @visit.latest }
 
 live book = @shelved.value.notebook(@level.number)
+pub live pins = @book.pins
 pub live entries = @book.aims.map(aimed => round.recall(@level, aimed))
 
 pub live best_entry =
@@ -71,6 +73,7 @@ task follow_address {
 fn enter(number: Number) {
   if number == @level.number { return }
   dragging.cancel()
+  refuse_pin.stop()
   @visit = Round(levels.build(number))
   @aimed = Aim {}
   @chimes.clear()
@@ -123,6 +126,25 @@ pub fn take_hint() {
 fn remember_help() {
   number = @level.number
   @helped.change(it => it.add(number))
+}
+
+pub fn pin(entry: Aim) {
+  number = @level.number
+  is_allowed = @shelved.change(it => it.change(number, book => book.pin(entry)))
+  if is_allowed { refuse_pin.stop() } else { refuse_pin() }
+}
+
+pub fn unpin(entry: Aim) {
+  number = @level.number
+  @shelved.change(it => it.change(number, book => book.unpin(entry)))
+  refuse_pin.stop()
+}
+
+// Stopping this takes its toast away, so there's never more than one, or one that's out of date.
+action refuse_pin() {
+  restart if running
+
+  _ = await toasts.show_with_button("A notebook has only three pins. Unpin one first.", "OK")
 }
 
 // Sounds one note of the phrase, unless it would be taken for a strike.

@@ -53,3 +53,7 @@ pub fn throw_win(tab: BrowserTab) { throw_at(tab, 57, 64) }
 pub fn noted_aims(tab: BrowserTab) -> List<Text> { tab.texts(css(".entry .aimed")) }
 pub fn noted_scores(tab: BrowserTab) -> Text { tab.texts(css(".entry .share")).join(" ") }
 pub fn best_noted(tab: BrowserTab) -> List<Text> { tab.texts(css(".entry:has(.best-mark) .aimed")) }
+
+pub fn pinned(tab: BrowserTab) -> List<Text> {
+  tab.texts(css(`.entry:has([aria-pressed="true"]) .aimed`))
+}

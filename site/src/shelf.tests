@@ -1,6 +1,6 @@
 import test_tabs { BrowserTab, open_blank_tab, open_tab, wait }
 import ./player {
-  Earpiece, aim_at, best_by_title, best_noted, bests, noted_aims, noted_scores, throw_at,
+  Earpiece, aim_at, best_by_title, best_noted, bests, noted_aims, noted_scores, pinned, throw_at,
   throw_near_miss, throw_win,
 }
 import ./speaker { Speaker }
@@ -94,4 +94,19 @@ test "a tab that was frozen doesn't overwrite what another has noted" {
   tab.store(:local, "notebooks", shelf_of(book_of(near_miss), book_of("")), is_heard: false)
   throw_at(tab, 0, 50)
   expect noted_scores(tab) == "0% 75%"
+}
+
+test "a tab that was frozen can't add a fourth pin to three from another" {
+  tab = open_blank_tab()
+  tab.store(:local, "notebooks", shelf_of(book_of(some_aims(4)), book_of("")))
+  tab.visit("/?yard=1")
+  tab.store(
+    :local,
+    "notebooks",
+    shelf_of(book_of(some_aims(4), pins: some_aims(3)), book_of("")),
+    is_heard: false,
+  )
+  tab.click("Pin 2.0° right at power 50")
+  expect pinned(tab) == ["0.5° right at 50", "1.0° right at 50", "1.5° right at 50"]
+  expect tab.is_visible("A notebook has only three pins. Unpin one first.")
 }
