@@ -14,6 +14,11 @@ ol {
 }
 
 .entry { display: flex; margin: 0; border: 1px solid var(--edge); border-radius: var(--radius); background: var(--night) }
+.entry:hover { background: var(--muted) }
+.entry.chosen { border-color: var(--lamp); background: var(--accent); box-shadow: inset 0 0 0 1px var(--lamp) }
+
+/* The list would clip a focus ring that lay outside its button. */
+button { outline-offset: -2px }
 
 .recall {
   display: grid;
@@ -22,10 +27,13 @@ ol {
   gap: 0.15rem 0.3rem;
   flex: 1;
   min-width: 0;
+  height: auto;
   padding: 0.3rem 0.5rem;
   color: var(--dim);
   font-size: 0.8rem;
+  font-weight: 400;
   line-height: 1.2;
+  text-align: start;
   font-variant-numeric: tabular-nums;
 }
 

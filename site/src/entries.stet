@@ -23,14 +23,27 @@ pub view Entries() {
 
 view Entry(entry: Attempt) {
   live name = "{direction(entry.aimed)} at power {entry.aimed.power}"
+  live notes = if entry.flown.strikes.is_empty() {
+    "no notes"
+  } else {
+    entry.flown.notes().map(note => note.label).join(" ")
+  }
+
+  live is_best = game.best_entry?.aimed == entry.aimed
   live is_pinned = game.pins.has(entry.aimed)
 
-  <li class="entry">
-    <div class="recall">
+  <li class="entry" class.chosen={game.chosen == entry.aimed}>
+    <button
+      class="plain recall"
+      aria-label="{@name}: {@notes}, {entry.score.percent}%{if @is_best { ", best" } else { "" }}"
+      aria-current={game.chosen == entry.aimed}
+      aria-disabled={game.is_throwing}
+      on.click={game.choose(entry.aimed)}
+    >
       <span class="aimed"><b>{direction(entry.aimed)}</b>" at "<b>"{entry.aimed.power}"</b></span>
       <span class="worth">
         <b class="share">"{entry.score.percent}%"</b>
-        if game.best_entry?.aimed == entry.aimed { <small class="best-mark">"Best"</small> }
+        if @is_best { <small class="best-mark">"Best"</small> }
       </span>
       <span class="played">
         for i, strike in entry.flown.strikes key i {
@@ -38,7 +51,7 @@ view Entry(entry: Attempt) {
         }
         if entry.flown.strikes.is_empty() { <span>"No notes"</span> }
       </span>
-    </div>
+    </button>
     <button
       class="plain pin"
       aria-label="Pin {@name}"

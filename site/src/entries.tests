@@ -1,17 +1,11 @@
-import test_tabs { BrowserTab, css, open_tab, wait }
+import test_tabs { BrowserTab, css, wait }
 import ./player {
-  Earpiece, aim_at, best_noted, noted_aims, noted_scores, pinned, shown_aim, throw_at,
-  throw_near_miss, throw_win,
+  Earpiece, aim_at, best_noted, noted_aims, noted_scores, open_courtyard, pinned, shown_aim,
+  throw_at, throw_near_miss, throw_win,
 }
 import ./speaker { Speaker }
 
 with test_tabs, Speaker = Earpiece {}
-
-fn open_courtyard(number: Int) -> BrowserTab {
-  tab = open_tab("/?yard={number}")
-  tab.set_frame_rate(10)
-  tab
-}
 
 fn says_its_purpose(tab: BrowserTab) -> Bool {
   tab.has_text(css(".notebook"), "go back to a near miss")

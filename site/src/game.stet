@@ -35,13 +35,14 @@ pub live level = @visit.level
 pub live yard = @level.puzzle.yard
 pub live trail = @visit.trail()
 pub live chalk = @visit.chalk()
-pub live has_begun = @notes_sounded > 0 or @visit.throws > 0 or @visit.playing is not none
+pub live has_begun = @notes_sounded > 0 or @visit.latest is not none or @visit.playing is not none
 pub live is_throwing = @visit.is_throwing()
 live is_unaided = not @helped.value.numbers.has(@level.number)
 pub live can_earn_star = @is_unaided and @saved_progress.best(@level.number)?.has_star != true
 
 // The last throw's result is put away while the next is in the air.
 pub live outcome = if @is_throwing { none } else { @visit.latest }
+pub live chosen = if @outcome?.source == :notebook { @outcome?.aimed } else { none }
 
 live book = @shelved.value.notebook(@level.number)
 pub live pins = @book.pins
@@ -126,6 +127,18 @@ pub fn take_hint() {
 fn remember_help() {
   number = @level.number
   @helped.change(it => it.add(number))
+}
+
+pub fn choose(entry: Aim) {
+  claim never uses Speaker
+
+  if @visit.is_throwing() { return }
+
+  // The rest of a drag would move the aim again, or throw.
+  dragging.cancel()
+  @aimed = entry
+  @visit.choose(entry)
+  Window.scroll_into_view("picture")
 }
 
 pub fn pin(entry: Aim) {

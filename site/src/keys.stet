@@ -2,7 +2,7 @@
 import widgets/shortcuts { Command, Listener }
 import ./game
 
-pub type Order = turn(Int) | power(Int) | throw | listen | hint
+pub type Order = turn(Int) | power(Int) | throw | listen | hint | best
 
 pub const commands: List<Command<Order>> = [
   Command { id: :turn(-1), label: "Aim left", keys: "left" },
@@ -12,6 +12,7 @@ pub const commands: List<Command<Order>> = [
   Command { id: :throw, label: "Throw", keys: "t" },
   Command { id: :listen, label: "Listen", keys: "l" },
   Command { id: :hint, label: "Hint", keys: "h" },
+  Command { id: :best, label: "Choose the best", keys: "b" },
 ]
 
 var listener = Listener()
@@ -24,6 +25,7 @@ pub fn press(key: KeyEvent) {
     :throw => game.throw()
     :listen => game.listen()
     :hint => game.take_hint()
+    :best => if game.best_entry is some(best) { game.choose(best.aimed) }
   }
 
   // This lets Space and Enter throw next, without taking those keys from the other buttons.

@@ -1,5 +1,5 @@
 // Steps that the page tests share.
-import test_tabs { BrowserTab, css, wait }
+import test_tabs { BrowserTab, css, open_tab, wait }
 import ./flight { Force }
 import ./notes { Note }
 import ./speaker { Speaker }
@@ -57,3 +57,12 @@ pub fn best_noted(tab: BrowserTab) -> List<Text> { tab.texts(css(".entry:has(.be
 pub fn pinned(tab: BrowserTab) -> List<Text> {
   tab.texts(css(`.entry:has([aria-pressed="true"]) .aimed`))
 }
+
+pub fn open_courtyard(number: Int) -> BrowserTab {
+  tab = open_tab("/?yard={number}")
+  tab.set_frame_rate(10)
+  tab
+}
+
+// The button that chooses the entry at this place in the notebook, counting from 1.
+pub fn entry(place: Int) -> Text { css(".entry:nth-child({place}) .recall") }

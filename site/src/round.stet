@@ -40,6 +40,7 @@ pub fn recall(level: Level, aimed: Aim) -> Attempt {
 pub type Round {
   pub readonly level: Level,
   pub readonly playing: Performance? = none,
+  // The last throw to land, or an entry that has been chosen since.
   pub readonly latest: Attempt? = none,
   pub readonly throws: Int = 0,
   // How many legs of the recorded throw are chalked on the floor.
@@ -83,7 +84,7 @@ pub fn Round.ball_position(self) -> Point {
   }
 }
 
-// The player's throw so far, or else their last one.
+// The player's throw so far, or else the one whose result is showing.
 pub fn Round.trail(self) -> Flight? {
   if @playing is some(now) and now.activity is :throwing(_, _) {
     Flight { path: now.playback.trail(), strikes: now.playback.sounded() }
@@ -148,6 +149,21 @@ pub fn Round.watch(edit self) {
   if @is_throwing() { return }
   @playing = Performance { activity: :watching, playback: Playback(@level.puzzle.recording) }
   @hints = max(@hints, 1)
+}
+
+// Shows an entry's result at once, and stops anything that's playing, except the player's own ball.
+pub fn Round.choose(edit self, entry: Aim) {
+  claim if old @is_throwing() {
+    identical(self, old self)
+  } else {
+    @latest?.aimed == entry
+      and @latest?.source == :notebook
+      and identical(self, Round { ..old self, playing: none, latest: @latest })
+  }
+
+  if @is_throwing() { return }
+  @playing = none
+  @latest = recall(@level, entry)
 }
 
 pub fn Round.has_more_hints(self) -> Bool { @hints < @level.puzzle.recording.strikes.size }

@@ -1,15 +1,24 @@
-// The panel that lines the last throw up against the phrase.
+// The panel that lines the last throw, or one from the notebook, up against the phrase.
 import ./game
 import ./notes { Note }
 import ./round { Attempt }
 import ./scoring { Column, Score }
 
 pub view Verdict() {
-  <section class="panel verdict" aria-label="Your last throw">
+  <section
+    class="panel verdict"
+    aria-label={if game.chosen is none { "Your last throw" } else { "Your chosen throw" }}
+  >
     <div class="summary" role="status">
       if game.outcome is some(attempt) {
         <div>
-          <p class="eyebrow">"Throw {game.visit.throws}"</p>
+          <p class="eyebrow">
+            if attempt.source == :notebook {
+              "From the notebook"
+            } else {
+              "Throw {game.visit.throws}"
+            }
+          </p>
           <h2>{headline(attempt)}</h2>
           <p class="tally">{tally(attempt.score)}</p>
         </div>
