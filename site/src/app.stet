@@ -22,6 +22,7 @@ with Speaker = Synthesizer {}
 claim never uses Round.throw except [game.throw]
 claim never uses Round.listen except [game.listen]
 claim never uses Round.watch except [game.watch]
+claim never uses Round.replay except [game.replay]
 
 // Nothing else can take a strike before it's sounded, or make a sound that passes for one.
 claim never uses Round.advance except [game.play_on]

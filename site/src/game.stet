@@ -141,6 +141,16 @@ pub fn choose(entry: Aim) {
   Window.scroll_into_view("picture")
 }
 
+// After a reload and a choice, this too can be the first press that makes a sound.
+pub fn replay() {
+  claim before Round.replay() { Speaker.wake called }
+
+  if @outcome is none { return }
+  Speaker.wake()
+  @visit.replay()
+  Window.scroll_into_view("picture")
+}
+
 pub fn pin(entry: Aim) {
   number = @level.number
   is_allowed = @shelved.change(it => it.change(number, book => book.pin(entry)))

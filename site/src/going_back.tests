@@ -1,5 +1,6 @@
 // Choosing an entry from the notebook, and replaying a throw.
 import test_tabs { BrowserTab, css, wait }
+import ./notes { Note }
 import ./player {
   Earpiece, aim_at, best_by_title, entry, heard, is_ball_home, noted_scores, open_courtyard,
   shown_aim, throw_at, throw_near_miss, throw_win,
@@ -71,4 +72,155 @@ test "choosing calls off a drag of the arrow" {
   tab.point_at(css(".yard"), 60.0, 400.0)
   tab.pointer_up()
   expect shown_aim(tab) == ["25.0° right", "64"] and origin(tab) == ["From the notebook"]
+}
+
+// The note, force and side of each clang.
+fn clangs() -> List<(Note, Int, F64)> {
+  Speaker.clang.calls.map(call => (call.args.note, Int(call.args.force), call.args.pan))
+}
+
+fn looks_like_a_replay(tab: BrowserTab) -> Bool { tab.is_visible("Replaying") }
+
+test "a replay sounds just as its throw did, and changes nothing" {
+  tab = open_courtyard(1)
+  throw_near_miss(tab)
+  first_time = clangs()
+  throw_at(tab, 0, 50)
+  throw_at(tab, 40, 50)
+  tab.click(entry(3))
+  tab.type("Power", "10")
+  (before, shown) = (clangs(), shown_result(tab))
+  tab.click("Replay")
+  wait(800ms)
+  expect shown_result(tab) == shown and tab.texts(css(".ringing")) == ["E"]
+  wait(9s)
+  expect first_time.size == 4 and clangs() == before + first_time
+  expect shown_result(tab) == shown and origin(tab) == ["From the notebook"]
+  expect shown_aim(tab) == ["25.0° right", "10"] and noted_scores(tab) == "33% 0% 75%"
+  throw_win(tab)
+  expect origin(tab) == ["Throw 4"] and best_by_title(tab) == ["★ 100%"]
+}
+
+test "R replays the last throw along its own path, with a ball that can't be taken for a real one" {
+  tab = open_courtyard(1)
+  aim_at(tab, 50, 64)
+  var places = List<Text?>()
+  for key in ["t", "r"] {
+    tab.press(key)
+    wait(1500ms)
+    places.push(tab.attribute(css(".ball"), "transform"))
+    expect not is_ball_home(tab) and tab.count(css(".phantom")) == 0
+    expect looks_like_a_replay(tab) == (key == "r")
+    expect tab.count(css(".ball.replayed")) == if key == "r" { 1 } else { 0 }
+    aim_at(tab, -100, 20)
+    wait(9s)
+  }
+
+  expect places[0] == places[1] and heard() == [:e, :d, :c, :e, :e, :d, :c, :e]
+  expect origin(tab) == ["Throw 1"] and is_ball_home(tab) and not looks_like_a_replay(tab)
+}
+
+test "R does nothing while no result is showing" {
+  tab = open_courtyard(1)
+  throw_near_miss(tab)
+  tab.reload()
+  tab.click("Listen")
+  wait(800ms)
+  tab.press("r")
+  expect not looks_like_a_replay(tab) and not tab.is_visible("Replay")
+  wait(9s)
+  expect heard()[4..] == [:e, :d, :c] and Speaker.wake.calls.size == 2
+}
+
+test "a throw cuts a replay short, and neither a replay nor a choice cuts a throw short" {
+  tab = open_courtyard(1)
+  throw_at(tab, 0, 50)
+  throw_near_miss(tab)
+  tab.click("Replay")
+  wait(1300ms)
+  tab.click("Throw")
+  wait(700ms)
+  tab.press("r")
+  tab.press_in(entry(2), "enter")
+  wait(9s)
+  expect heard()[4..] == [:e, :d, :e, :d, :c, :e] and shown_aim(tab) == ["25.0° right", "64"]
+  aim_at(tab, 57, 64)
+  tab.click("Throw")
+  wait(1s)
+  tab.reload()
+  expect noted_scores(tab) == "75% 0%"
+}
+
+test "whatever else starts, or leaving, cuts a replay short" {
+  (press, then) = each(
+    ("Listen", "E D C"),
+    ("Show me", "E D C"),
+    ("Replay", "E D C E"),
+    (entry(1), ""),
+    ("Songbook", "F A C′"),
+  )
+
+  tab = open_courtyard(1)
+  throw_near_miss(tab)
+  tab.click("Replay")
+  wait(800ms)
+  tab.click(press)
+  if press == "Songbook" { tab.click(css(".tune:nth-child(2)")) }
+  expect looks_like_a_replay(tab) == (press == "Replay")
+  wait(9s)
+  expect heard()[4] == :e and heard()[5..].map(note => note.label).join(" ") == then
+}
+
+test "choosing and Replay cut Listen and Show me short" {
+  tab = open_courtyard(1)
+  throw_at(tab, 140, 50)
+  tab.click(each("Listen", "Show me"))
+  wait(800ms)
+  key = each("b", "r")
+  tab.press(key)
+  wait(9s)
+  expect heard() == if key == "r" { [:d, :e, :d] } else { [:d, :e] }
+}
+
+test "a pressed note can't pass for a strike in a replay" {
+  tab = open_courtyard(1)
+  throw_at(tab, 40, 50)
+  tab.click("Replay")
+  tab.click("Note 2, D")
+  wait(9s)
+  expect heard() == [:e, :e]
+}
+
+test "a win that followed help earns no star when it's chosen and replayed" {
+  tab = open_courtyard(1)
+  tab.click("Show me")
+  wait(9s)
+  expect noted_scores(tab) == ""
+  throw_win(tab)
+  tab.reload()
+  tab.click(entry(1))
+  tab.click("Replay")
+  wait(9s)
+  expect heard()[6..] == [:e, :d, :c] and Speaker.wake.calls.size == 3
+  expect noted_scores(tab) == "100%" and best_by_title(tab) == ["100%"]
+}
+
+test "choosing and replaying save nothing, even where the score has been cleared" {
+  tab = open_courtyard(1)
+  throw_win(tab)
+  tab.store(:local, "progress", none)
+  if each(true, false) { tab.press("b") }
+  tab.press("r")
+  wait(9s)
+  expect heard().size == 6 and tab.stored_keys(:local) == ["notebooks"]
+}
+
+test "a chosen entry that another tab pushes out can still be replayed" {
+  tab = open_courtyard(1)
+  throw_at(tab, 40, 50)
+  tab.press("b")
+  tab.store(:local, "notebooks", `{"notebooks":{"1":{"aims":[{"turn":57,"power":64}],"pins":[]}}}`)
+  tab.click("Replay")
+  wait(9s)
+  expect heard() == [:e, :e] and chosen(tab).is_empty() and noted_scores(tab) == "100%"
 }

@@ -2,7 +2,7 @@
 import widgets/shortcuts { Command, Listener }
 import ./game
 
-pub type Order = turn(Int) | power(Int) | throw | listen | hint | best
+pub type Order = turn(Int) | power(Int) | throw | listen | hint | best | replay
 
 pub const commands: List<Command<Order>> = [
   Command { id: :turn(-1), label: "Aim left", keys: "left" },
@@ -13,6 +13,7 @@ pub const commands: List<Command<Order>> = [
   Command { id: :listen, label: "Listen", keys: "l" },
   Command { id: :hint, label: "Hint", keys: "h" },
   Command { id: :best, label: "Choose the best", keys: "b" },
+  Command { id: :replay, label: "Replay", keys: "r" },
 ]
 
 var listener = Listener()
@@ -26,6 +27,7 @@ pub fn press(key: KeyEvent) {
     :listen => game.listen()
     :hint => game.take_hint()
     :best => if game.best_entry is some(best) { game.choose(best.aimed) }
+    :replay => game.replay()
   }
 
   // This lets Space and Enter throw next, without taking those keys from the other buttons.

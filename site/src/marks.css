@@ -15,6 +15,8 @@ polyline { fill: none; stroke-linecap: round; stroke-linejoin: round }
 .chalk { stroke: #fff; stroke-width: 3.5; stroke-linecap: round }
 .chalk polyline { stroke-dasharray: 16 7 9 7 }
 .phantom .rubber { fill: #f4f7ff; stroke: #6c6a9c }
+.replayed .rubber { fill: #2f7df0; stroke: #fff; stroke-width: 3 }
+.replayed .gleam { fill: #dcebff }
 
 @media (width < 40rem) {
   .ball > *, .spot > * { scale: 1.4 }

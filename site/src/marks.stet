@@ -3,9 +3,15 @@ import ./aim { Aim }
 import ./courtyard { Point, throwing_spot }
 import ./flight { Flight }
 import ./picture { project, xy }
+import ./round { Activity }
 
-pub view Ball(at: Point, is_ghost: Bool) {
-  <g class="ball" class.phantom={is_ghost} transform="translate({xy(project(at))})">
+pub view Ball(at: Point, activity: Activity?) {
+  <g
+    class="ball"
+    class.phantom={activity == :watching}
+    class.replayed={activity is some(:replaying(_))}
+    transform="translate({xy(project(at))})"
+  >
     <ellipse class="shade" cx="3" cy="2" rx="12" ry="7"/>
     <circle class="rubber" cy="-10" r="12"/>
     <ellipse class="gleam" cx="-4" cy="-14.5" rx="4" ry="3"/>

@@ -8,13 +8,20 @@ import ./progress { Best }
 import ./scoring { Score }
 
 // The recorded throw can be listened to without being seen, or watched. A player's throw is unaided
-// if the courtyard had had no help when the ball left.
-pub type Activity = listening | watching | throwing(aimed: Aim, is_unaided: Bool)
+// if the courtyard had had no help when the ball left. It can be replayed once it has a result.
+pub type Activity =
+  | listening
+  | watching
+  | throwing(aimed: Aim, is_unaided: Bool)
+  | replaying(aimed: Aim)
 
 pub data Performance { activity: Activity, playback: Playback }
 
 spec fn Performance.aim(self, level: Level) -> Aim {
-  if @activity is :throwing(aimed, _) { aimed } else { level.puzzle.solution }
+  match @activity {
+    :throwing(aimed, _) | :replaying(aimed) => aimed
+    :listening | :watching => level.puzzle.solution
+  }
 }
 
 // A throw has either just landed, or been made again from its entry in the notebook.
@@ -52,6 +59,8 @@ pub type Round {
     identical(now.playback.flown, flight.throw(@level.puzzle.yard, now.aim(@level)))
   }
   claim if @latest is some(attempt) { attempt.is_real(@level) }
+  // A replay is of the throw whose result is showing.
+  claim if @playing?.activity is some(:replaying(aimed)) { @latest?.aimed == aimed }
 
 pub fn Round.new(level: Level) -> Round { Round { level } }
 
@@ -59,6 +68,8 @@ pub fn Round.new(level: Level) -> Round { Round { level } }
 pub spec fn example() -> Round { Round(levels.build(1)) }
 
 pub fn Round.is_throwing(self) -> Bool { @playing is some(now) and now.activity is :throwing(_, _) }
+
+pub fn Round.is_replaying(self) -> Bool { @playing is some(now) and now.activity is :replaying(_) }
 
 // Whether a player could be expecting a strike: they can see a ball flying, or the tune isn't over.
 pub fn Round.may_strike(self) -> Bool {
@@ -164,6 +175,20 @@ pub fn Round.choose(edit self, entry: Aim) {
   if @is_throwing() { return }
   @playing = none
   @latest = recall(@level, entry)
+}
+
+// Plays the throw whose result is showing, if there is one. It isn't scored again.
+pub fn Round.replay(edit self) {
+  claim if not old @is_throwing() and old @latest is some(shown) {
+    @has_just_started(:replaying(shown.aimed))
+      and identical(self, Round { ..old self, playing: @playing })
+  } else {
+    identical(self, old self)
+  }
+
+  if @is_throwing() { return }
+  Attempt { aimed, flown, .. } = @latest else return
+  @playing = Performance { activity: :replaying(aimed), playback: Playback(flown) }
 }
 
 pub fn Round.has_more_hints(self) -> Bool { @hints < @level.puzzle.recording.strikes.size }

@@ -32,4 +32,20 @@
   animation: arrive 0.5s ease-out;
 }
 
+.replaying {
+  position: absolute;
+  top: 1.2cqw;
+  left: 1.2cqw;
+  display: flex;
+  align-items: center;
+  gap: 0.4rem;
+  margin: 0;
+  padding: 0.2rem 0.7rem;
+  border-radius: 1rem;
+  background: var(--memory);
+  color: var(--iron);
+  font-weight: 700;
+  pointer-events: none;
+}
+
 @keyframes arrive { from { opacity: 0 } }

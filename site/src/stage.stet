@@ -40,6 +40,9 @@ view Picture() {
       if game.chalk is some(flown) { <ChalkCrosses flown={flown}/> }
       if game.trail is some(flown) { <Spots flown={flown}/> }
     </svg>
+    if game.visit.is_replaying() {
+      <p class="replaying"><Icon name={icons.rotate_ccw}/>"Replaying"</p>
+    }
     if game.outcome?.score.percent == 100 {
       <button class="primary next" on.click={game.go_to(levels.after(game.level.number))}>
         "Next courtyard" <Icon name={icons.arrow_right}/>
@@ -68,17 +71,17 @@ view Floor() {
 // The railings from back to front, with the ball just before the first one that it's behind.
 view Uprights() {
   live ball = game.visit.ball_position()
-  live is_ghost = game.visit.playing?.activity == :watching
+  live activity = game.visit.playing?.activity
   live cover = game.yard.railings.find_where(railing => picture.is_in_front(railing, @ball))
 
   <g>
     for i, railing in game.yard.railings key i {
-      if @cover == i { <Ball at={@ball} is_ghost={@is_ghost}/> }
+      if @cover == i { <Ball at={@ball} activity={@activity}/> }
       chime = game.chime_in(i, railing.note)
 
       // A new key starts the animations again.
       <Ironwork key={chime?.id else 0} railing={railing} ringing={chime?.force}/>
     }
-    if @cover is none { <Ball at={@ball} is_ghost={@is_ghost}/> }
+    if @cover is none { <Ball at={@ball} activity={@activity}/> }
   </g>
 }

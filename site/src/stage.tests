@@ -22,11 +22,12 @@ test "nothing that's laid over the picture hides a railing, on any screen" {
 
   // This has a railing that reaches within a pixel or two of the highest that any can.
   tab.visit("/?yard=210")
-  cover = each(".welcome", ".next")
-  if cover == ".next" {
+  cover = each(".welcome", ".next", ".replaying")
+  if cover != ".welcome" {
     solution = levels.build(210).puzzle.solution
     tab.set_frame_rate(10)
     throw_at(tab, solution.turn, solution.power)
+    if cover == ".replaying" { tab.click("Replay") }
   }
 
   for width in [320, 360, 430, 568, 831, 832, 1920] {

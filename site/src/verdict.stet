@@ -1,4 +1,5 @@
 // The panel that lines the last throw, or one from the notebook, up against the phrase.
+import icons { Icon }
 import ./game
 import ./notes { Note }
 import ./round { Attempt }
@@ -29,7 +30,12 @@ pub view Verdict() {
         <p>"After a throw, the notes that you struck are lined up against the tune here."</p>
       }
     </div>
-    if game.outcome is some(attempt) { <LineUp columns={attempt.score.columns}/> }
+    if game.outcome is some(attempt) {
+      <button class="small replay" on.click={game.replay()}>
+        <Icon name={icons.rotate_ccw}/>"Replay"
+      </button>
+      <LineUp columns={attempt.score.columns}/>
+    }
   </section>
 }
 
