@@ -28,11 +28,12 @@
       Object.assign(document.querySelector(".stage").style, onWholePixels);
     },
 
-    // Hides every line but this one, if there is one, and draws it without dashes.
+    // Hides every line but this one, if there is one, and draws it without dashes. The others are
+    // drawn too faintly to see, since with no line at all Chromium smooths the bars' edges differently.
     showOnly(selector) {
-      for (const line of all(".shaft, .trail, .chalk polyline")) {
+      for (const line of all(".shaft, .trail, .chalk polyline, .best-path")) {
         line.style.strokeDasharray = "none";
-        line.style.visibility = selector && line.matches(selector) ? "visible" : "hidden";
+        line.style.strokeOpacity = selector && line.matches(selector) ? 1 : 0.004;
       }
     },
 

@@ -37,7 +37,8 @@ async function strengthsBehindRailings(tab, line) {
   const strengths = (await colorsAt(tab, points)).map((bare, i) => difference(bare, drawn[i]));
 
   const usual = median(strengths.filter((_, i) => points[i].isInTheOpen));
-  assert.ok(usual > 80, `${line} is faint in the open`);
+  if (line === ".best-path") assert.ok(40 < usual && usual < 80, `${line} is ${usual} strong`);
+  else assert.ok(usual > 80, `${line} is faint in the open`);
   return strengths.filter((_, i) => points[i].isBehind).map((strength) => strength / usual);
 }
 
@@ -50,13 +51,13 @@ test("in courtyard 12, the first trail and hint don't seem to pass through raili
   await tab.close();
 });
 
-// In each of these, the arrow, the trail and the chalk all pass behind a railing.
+// In each of these, the arrow, the trail, the chalk and the best path all pass behind a railing.
 const throws = [[12, 96, 100], [13, -100, 90], [210, 96, 100]];
 
 for (const [yard, turn, power] of throws) {
   test(`in courtyard ${yard}, every line fades behind a railing, and still shows`, async () => {
     const tab = await play(yard, "Show me", turn, power);
-    for (const line of [".shaft", ".trail", ".chalk polyline"]) {
+    for (const line of [".shaft", ".trail", ".chalk polyline", ".best-path"]) {
       const strongest = Math.max(...(await strengthsBehindRailings(tab, line)));
       assert.ok(0.2 < strongest && strongest < 0.5, `${line} keeps ${strongest} of its strength`);
     }

@@ -61,6 +61,18 @@ test("of two hits with the gale behind them, the harder is louder and brighter",
   assert.ok(hard.left < harder.left && hard.brightness * 1.05 < harder.brightness, shown);
 });
 
+test("a replay rings as loud and as bright as its throw did, wherever the aim has gone", async () => {
+  const replay = [`studio.slide("Power", 10)`, click("Replay"), wait(4)];
+  const { notes, names } = await record(1, throwAt(57, 64), wait(5), replay);
+  assert.equal(names.join(" "), "E D C E D C");
+  for (const [i, thrown] of notes.slice(0, 3).entries()) {
+    for (const measure of ["left", "right", "brightness"]) {
+      const ratio = notes[i + 3][measure] / thrown[measure];
+      assert.ok(Math.abs(ratio - 1) < 0.05, `${names[i]}'s ${measure} changes by ${ratio} times`);
+    }
+  }
+});
+
 test("a flurry of the hardest hits doesn't clip, or lose a note", async () => {
   // Its first four strikes come within half a second, with forces of 83 and up.
   const { names } = await record(3, throwAt(-48, 100), wait(4));

@@ -72,6 +72,29 @@ test "the aim that's noted is the one that was thrown, wherever the arrow has go
   expect noted_aims(tab) == ["25.0° right at 64"]
 }
 
+fn points_of(tab: BrowserTab, line: Str) -> Text {
+  tab.attribute(css(line), "points") else panic("it has no points")
+}
+
+test "the best entry's path stays on the ground until another is best, and only in its courtyard" {
+  tab = open_courtyard(1)
+  expect tab.count(css(".best-path")) == 0
+  throw_near_miss(tab)
+  near_miss = points_of(tab, ".trail")
+  throw_at(tab, 40, 50)
+  expect points_of(tab, ".best-path") == near_miss and points_of(tab, ".trail") != near_miss
+  tab.reload()
+  expect points_of(tab, ".best-path") == near_miss
+  aim_at(tab, 57, 64)
+  tab.click("Throw")
+  wait(1s)
+  expect points_of(tab, ".best-path") == near_miss
+  wait(8s)
+  expect points_of(tab, ".best-path") == points_of(tab, ".trail")
+  tab.click("Next courtyard")
+  expect tab.count(css(".best-path")) == 0
+}
+
 fn refuses_pin(tab: BrowserTab) -> Bool {
   tab.is_visible("A notebook has only three pins. Unpin one first.")
 }

@@ -9,6 +9,10 @@
 
 polyline { fill: none; stroke-linecap: round; stroke-linejoin: round }
 .trail { stroke: #a51d1d; stroke-width: 4; stroke-dasharray: 0 9; opacity: 0.8 }
+
+/* It's wider than the trail and the chalk, so that it still shows where they lie on it. */
+.best-path { stroke: #1d62d8; stroke-width: 10; opacity: 0.3 }
+
 .spot circle { fill: hsl(var(--hue) 85% 80%); stroke: #a51d1d; stroke-width: 2 }
 .spot text { fill: var(--iron); font-size: 12px; font-weight: 700; text-anchor: middle }
 
@@ -22,4 +26,5 @@ polyline { fill: none; stroke-linecap: round; stroke-linejoin: round }
   .ball > *, .spot > * { scale: 1.4 }
   .shaft, .chalk { stroke-width: 6 }
   .trail { stroke-width: 7; stroke-dasharray: 0 14 }
+  .best-path { stroke-width: 17 }
 }

@@ -44,6 +44,10 @@ pub view Trail(flown: Flight) {
   <polyline class="trail" points={outline(flown)}/>
 }
 
+pub view BestPath(flown: Flight) {
+  <polyline class="best-path" points={outline(flown)}/>
+}
+
 pub view Chalk(flown: Flight) {
   <g class="chalk"><polyline points={outline(flown)}/></g>
 }

@@ -6,7 +6,7 @@ import ./game
 import ./help { Welcome }
 import ./ironwork { Ironwork, Shadow, Silhouette }
 import ./levels
-import ./marks { Arrow, Arrowhead, Ball, Chalk, ChalkCrosses, Spots, Trail }
+import ./marks { Arrow, Arrowhead, Ball, BestPath, Chalk, ChalkCrosses, Spots, Trail }
 import ./picture
 import ./scenery { Scenery }
 import ./weather { Leaves }
@@ -60,6 +60,7 @@ view Floor() {
       for i, railing in game.yard.railings key i { <Silhouette railing={railing}/> }
     </mask>
     <g mask="url(#open-floor)">
+      if game.best_entry is some(best) { <BestPath flown={best.flown}/> }
       if game.chalk is some(flown) { <Chalk flown={flown}/> }
       if game.trail is some(flown) { <Trail flown={flown}/> }
       <Arrow aimed={game.aimed}/>
