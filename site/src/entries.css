@@ -4,7 +4,7 @@
 
 ol {
   display: grid;
-  grid-template-columns: repeat(auto-fill, minmax(12.5rem, 1fr));
+  grid-template-columns: repeat(auto-fill, minmax(12rem, 1fr));
   grid-auto-rows: max-content;
   gap: 0.3rem;
   margin: 0;
@@ -24,6 +24,7 @@ button { outline-offset: -2px }
   display: grid;
   grid-template-columns: minmax(0, 1fr) auto;
   align-content: start;
+  align-items: start;
   gap: 0.15rem 0.3rem;
   flex: 1;
   min-width: 0;
@@ -38,11 +39,11 @@ button { outline-offset: -2px }
 }
 
 b { color: var(--cream); font-weight: 600 }
-.worth { grid-area: 1 / 2 / 3; display: grid; align-content: start; justify-items: end; gap: 0.25rem }
-.share { color: var(--lamp) }
-.best-mark { padding: 0.05rem 0.25rem; border-radius: 4px; background: var(--memory); color: var(--iron); font-size: 0.65rem; font-weight: 700 }
-.played { display: flex; flex-wrap: wrap; align-items: center; gap: 2px; min-height: 1.15rem }
-.disc { width: 1.15rem; height: 1.15rem; font-size: 0.7rem }
+.share { justify-self: end; color: var(--lamp) }
+.best-mark { padding: 0.15rem 0.25rem; border-radius: 4px; background: var(--memory); color: var(--iron); font-size: 0.65rem; font-weight: 700 }
+.played { display: flex; flex-wrap: wrap; align-items: center; gap: 2px; min-height: 1.1rem }
+.played:last-child { grid-column: 1 / -1 }
+.disc { width: 1.1rem; height: 1.1rem; font-size: 0.7rem }
 
 .pin { display: grid; place-items: center; flex: none; width: 1.75rem; height: auto; min-height: 0; padding: 0; color: var(--dim) }
 .pin :global(svg) { rotate: 45deg }

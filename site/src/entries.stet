@@ -30,27 +30,26 @@ view Entry(entry: Attempt) {
   }
 
   live is_best = game.best_entry?.aimed == entry.aimed
+  live is_chosen = game.chosen == entry.aimed
   live is_pinned = game.pins.has(entry.aimed)
 
-  <li class="entry" class.chosen={game.chosen == entry.aimed}>
+  <li id={if @is_chosen { "chosen-entry" } else { none }} class="entry" class.chosen={@is_chosen}>
     <button
       class="plain recall"
       aria-label="{@name}: {@notes}, {entry.score.percent}%{if @is_best { ", best" } else { "" }}"
-      aria-current={game.chosen == entry.aimed}
+      aria-current={@is_chosen}
       aria-disabled={game.is_throwing}
       on.click={game.choose(entry.aimed)}
     >
       <span class="aimed"><b>{direction(entry.aimed)}</b>" at "<b>"{entry.aimed.power}"</b></span>
-      <span class="worth">
-        <b class="share">"{entry.score.percent}%"</b>
-        if @is_best { <small class="best-mark">"Best"</small> }
-      </span>
+      <b class="share">"{entry.score.percent}%"</b>
       <span class="played">
         for i, strike in entry.flown.strikes key i {
           <span class="disc" style.--hue={strike.note.hue}>{strike.note.label}</span>
         }
         if entry.flown.strikes.is_empty() { <span>"No notes"</span> }
       </span>
+      if @is_best { <small class="best-mark">"Best"</small> }
     </button>
     <button
       class="plain pin"

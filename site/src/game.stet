@@ -138,6 +138,9 @@ pub fn choose(entry: Aim) {
   dragging.cancel()
   @aimed = entry
   @visit.choose(entry)
+
+  // The notebook's list may scroll by itself. If the page has to, the courtyard comes first.
+  Window.scroll_into_view("chosen-entry")
   Window.scroll_into_view("picture")
 }
 

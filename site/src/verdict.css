@@ -1,4 +1,4 @@
-.verdict { grid-template-columns: minmax(0, 1fr) auto; align-content: center; gap: 0 0.5rem; min-height: 11rem }
+.verdict { grid-template: auto auto minmax(0, auto) / minmax(0, 1fr) auto; align-content: center; gap: 0.25rem 0.5rem; min-height: 11rem }
 
 /* Replay sits under the score, but outside the summary, which a screen reader reads out. */
 .summary { grid-area: 1 / 1 / 3 / 3; display: grid; grid-template: subgrid / subgrid; align-items: center }
@@ -8,7 +8,7 @@
 .summary > p, .tally { margin: 0; color: var(--dim) }
 .percent { justify-self: end; color: var(--lamp); font: 600 2.2rem / 1 var(--font-heading) }
 
-.line-up { grid-column: 1 / -1; display: flex; align-items: start; gap: 0.3rem; margin-top: 0.5rem }
+.line-up { grid-column: 1 / -1; display: flex; align-items: start; gap: 0.3rem; margin-top: 0.25rem; overflow-y: auto }
 .legend, li { display: grid; grid-template-rows: 1.9rem 1.9rem auto; place-items: center; padding-block: 0.2rem }
 .legend { justify-items: start; color: var(--dim); font-size: 0.7rem }
 

@@ -1,0 +1,109 @@
+// How the notebook shares the screen with the courtyard, Throw and the result.
+import test_tabs { BoundingBox, BrowserTab, css, open_blank_tab, wait }
+import ./player { Earpiece, entry, heard, open_courtyard, pinned, throw_at }
+import ./speaker { Speaker }
+
+with test_tabs, Speaker = Earpiece {}
+
+// In courtyard 4 the last of these is the best, and the one before it plays more than fit on a
+// line.
+fn fill_notebook(tab: BrowserTab) {
+  aims = [(-170, 100), (50, 50), (20, 64), (-57, 64), (97, 84), (-17, 34), (0, 50)]
+  listed = aims.map(((turn, power)) => "\{\"turn\":{turn},\"power\":{power}\}").join(",")
+  tab.store(:local, "notebooks", "\{\"notebooks\":\{\"4\":\{\"aims\":[{listed}],\"pins\":[]\}\}\}")
+}
+
+fn window(width: Int, height: Int) -> BoundingBox {
+  BoundingBox { x: 0.0, y: 0.0, width: F64(width), height: F64(height) }
+}
+
+// Scrolling goes by whole pixels, so this allows for part of one.
+fn is_within(inner: BoundingBox, outer: BoundingBox) -> Bool {
+  inner.x > outer.x - 1.0
+    and inner.x + inner.width < outer.x + outer.width + 1.0
+    and inner.y > outer.y - 1.0
+    and inner.y + inner.height < outer.y + outer.height + 1.0
+}
+
+test "at 1280 by 800 it all shows at once, and the courtyard stays still as entries are added" {
+  set_time_limit(120s)
+  tab = open_courtyard(4)
+  tab.resize(1280, 800)
+  yard = tab.bounding_box(css(".yard"))
+  fill_notebook(tab)
+  expect tab.bounding_box(css(".yard")) == yard
+  throw_at(tab, 7, 47)
+  expect tab.count(css(".entry")) == 8 and tab.bounding_box(css(".yard")) == yard
+
+  parts = tab.bounding_boxes(css(".yard, #throw, .verdict, .notebook"))
+  for i, part in parts {
+    expect is_within(part, window(1280, 800)) and not parts[..i].any(other => other.overlaps(part))
+  }
+
+  expect is_within(tab.bounding_box(css(".line-up ol")), tab.bounding_box(css(".verdict")))
+  tab.scroll_by(css("h1"), 0.0, 500.0)
+  expect tab.bounding_box(css(".yard")) == yard
+}
+
+test "a line-up of 19 notes scrolls in its own panel, and moves nothing" {
+  tab = open_courtyard(16)
+  tab.resize(1280, 800)
+  before = tab.bounding_boxes(css(".yard, .verdict"))
+  throw_at(tab, 60, 88)
+  expect heard().size == 19 and tab.bounding_boxes(css(".yard, .verdict")) == before
+  expect is_within(tab.bounding_box(css(".summary")), before[1])
+  tab.scroll_by(css(".line-up"), 0.0, 500.0)
+  expect is_within(tab.bounding_box(css(".line-up li:last-child")), before[1])
+}
+
+test "B brings the best into view in a list that scrolls" {
+  tab = open_courtyard(4)
+  tab.resize(1280, 720)
+  fill_notebook(tab)
+  list = tab.bounding_box(css(".notebook ol"))
+  expect not is_within(tab.bounding_box(entry(7)), list)
+  tab.press("b")
+  expect is_within(tab.bounding_box(css(".chosen")), list)
+}
+
+fn open_phone(width: Int, height: Int) -> BrowserTab {
+  tab = open_blank_tab()
+  tab.add_touch_screen()
+  tab.visit("/?yard=4")
+  tab.resize(width, height)
+  tab.set_frame_rate(10)
+  fill_notebook(tab)
+  tab
+}
+
+test "on the narrowest phone, all 13 notes of an entry can be read" {
+  set_time_limit(120s)
+  tab = open_phone(320, 640)
+  throw_at(tab, 7, 47)
+  expect tab.texts(css(".entry:first-child .played")) == ["C E F G F A F G F E C E F"]
+  discs = tab.bounding_boxes(css(".entry:first-child .disc"))
+  for i, disc in discs {
+    expect disc.width >= 16.0 and is_within(disc, tab.bounding_box(entry(1)))
+    expect not discs[..i].any(other => other.overlaps(disc))
+  }
+
+  expect not tab.overflows_horizontally(css("html, .panel, .notebook ol, .line-up"))
+}
+
+test "on a phone, a tap on an entry or on Replay shows the whole courtyard, and one on a pin doesn't scroll" {
+  set_time_limit(120s)
+  (width, height) = each((320, 640), (844, 390))
+  tab = open_phone(width, height)
+  for target in [entry(7), "Replay"] {
+    tab.focus("Pin straight at power 50")
+    expect not is_within(tab.bounding_box(css(".yard")), window(width, height))
+    tab.tap(target)
+    expect is_within(tab.bounding_box(css(".yard")), window(width, height))
+    wait(1s)
+  }
+
+  expect tab.count(css(".chosen, .replaying")) == 2
+  tab.tap("Pin straight at power 50")
+  expect pinned(tab) == ["straight at 50"]
+  expect is_within(tab.bounding_box("Pin straight at power 50"), window(width, height))
+}
