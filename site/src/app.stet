@@ -70,6 +70,7 @@ view Page() {
     <Entries/>
     if @shows_songbook { <Songbook on.close={@shows_songbook = false}/> }
     if @shows_help { <Help on.close={@shows_help = false}/> }
+    <dragging.Shield/>
     <ToastList/>
     <Tooltips/>
   </main>

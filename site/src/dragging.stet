@@ -10,7 +10,7 @@ var drag: Drag? = none
 // The latest press on the page that didn't start a drag.
 var other_press: PointerEvent? = none
 
-const double_press_ms = 500.0
+const double_press_ms = 500
 const double_press_pixels = 30.0
 
 pub fn is_holding(event: PointerEvent) -> Bool { @drag?.pointer == event.id }
@@ -25,7 +25,32 @@ pub fn notice_press(event: PointerEvent) {
 fn has_fallen_through(event: PointerEvent) -> Bool {
   first = @other_press else return false
   distance = (event.client_x - first.client_x).hypot(event.client_y - first.client_y)
-  event.time_stamp - first.time_stamp < double_press_ms and distance < double_press_pixels
+  event.time_stamp - first.time_stamp < F64(double_press_ms) and distance < double_press_pixels
+}
+
+// The press that the shield lies over.
+var shielded: PointerEvent? = none
+
+// A press that scrolls the courtyard into view can bring Throw or a slider under the finger. The
+// shield takes the second half of a double press there.
+pub action shield(press: PointerEvent) {
+  restart if running
+
+  @shielded = press
+  await sleep(Duration.from_ms(double_press_ms))
+  @shielded = none
+}
+
+pub view Shield() {
+  if @shielded is some(press) {
+    <div
+      class="shield"
+      style.position="fixed"
+      style.left="{press.client_x - double_press_pixels}px"
+      style.top="{press.client_y - double_press_pixels}px"
+      style.padding="{double_press_pixels}px"
+    ></div>
+  }
 }
 
 pub fn begin(event: PointerEvent) {

@@ -1,6 +1,6 @@
 // How the notebook shares the screen with the courtyard, Throw and the result.
 import test_tabs { BoundingBox, BrowserTab, css, open_blank_tab, wait }
-import ./player { Earpiece, entry, heard, open_courtyard, pinned, throw_at }
+import ./player { Earpiece, entry, heard, open_courtyard, pinned, shown_aim, throw_at }
 import ./speaker { Speaker }
 
 with test_tabs, Speaker = Earpiece {}
@@ -106,4 +106,30 @@ test "on a phone, a tap on an entry or on Replay shows the whole courtyard, and 
   tab.tap("Pin straight at power 50")
   expect pinned(tab) == ["straight at 50"]
   expect is_within(tab.bounding_box("Pin straight at power 50"), window(width, height))
+}
+
+// Taps whatever is at this point of the window.
+fn tap_window(tab: BrowserTab, x: F64, y: F64) {
+  page = tab.bounding_box(css("main"))
+  tab.finger_down(css("main"), x - page.x, y - page.y)
+  tab.finger_up()
+}
+
+test "a double tap on an entry doesn't press the control that scrolls under it, but a later tap does" {
+  set_time_limit(120s)
+  tab = open_phone(320, 640)
+  tab.focus("Pin straight at power 50")
+  tab.tap(entry(1))
+  control = tab.bounding_box(each("Throw", "Power"))
+  (x, y) = (control.x + 10.0, control.y + control.height / 2.0)
+  wait(1s)
+  tab.scroll_by(css(".verdict h2"), 0.0, tab.bounding_box(entry(1)).y + 20.0 - y)
+  tap_window(tab, x, y)
+  expect is_within(tab.bounding_box(css(".yard")), window(320, 640))
+  for pause in [200ms, 600ms] {
+    wait(pause)
+    tap_window(tab, x, y)
+    is_as_chosen = tab.count(css(".chosen")) == 1 and shown_aim(tab) == ["85.0° left", "100"]
+    expect is_as_chosen == (pause == 200ms)
+  }
 }

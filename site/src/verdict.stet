@@ -1,5 +1,6 @@
 // The panel that lines the last throw, or one from the notebook, up against the phrase.
 import icons { Icon }
+import ./dragging
 import ./game
 import ./notes { Note }
 import ./round { Attempt }
@@ -31,7 +32,13 @@ pub view Verdict() {
       }
     </div>
     if game.outcome is some(attempt) {
-      <button class="small replay" on.click={game.replay()}>
+      <button
+        class="small replay"
+        on.click={
+          game.replay()
+          dragging.shield(event)
+        }
+      >
         <Icon name={icons.rotate_ccw}/>"Replay"
       </button>
       <LineUp columns={attempt.score.columns}/>
