@@ -38,6 +38,13 @@ test "keys don't reach the courtyard while the help is open" {
   expect tab.count(css(".trail")) == 1
 }
 
+test "the help explains the notebook, and lists its keys" {
+  tab = open_tab("/")
+  tab.click("How to play")
+  expect tab.has_text(css("dialog"), "The notebook holds eight throws")
+  expect tab.texts(css("dialog dt"))[7..] == ["Choose the best", "Replay"]
+}
+
 test "the longest tune and its result fit a phone" {
   set_time_limit(120s)
   tab = open_tab("/?yard=10")

@@ -48,6 +48,13 @@ pub view Help(on.close) {
       " Each place in the line-up is right, wrong, missing or extra, and your score is the share"
       " that are right."
     </p>
+    <p>
+      <strong>"Go back."</strong>
+      " The notebook holds eight throws, and never drops the best or the three that you can pin."
+      " Choose one to take up its aim and see its result. Replay plays the result that’s showing,"
+      " with a blue ball. Neither counts as a throw or as help. The faint blue band on the ground is"
+      " the best throw’s path."
+    </p>
     <shortcuts.Sheet commands={keys.commands}/>
   </Dialog>
 }
