@@ -131,6 +131,7 @@ fn remember_help() {
 
 pub fn choose(entry: Aim) {
   claim never uses Speaker
+  claim remember_help never called
 
   if @visit.is_throwing() { return }
 
@@ -147,6 +148,8 @@ pub fn choose(entry: Aim) {
 // After a reload and a choice, this too can be the first press that makes a sound.
 pub fn replay() {
   claim before Round.replay() { Speaker.wake called }
+  claim if not old @visit.is_throwing() and old @visit.latest is not none { Round.replay called }
+  claim remember_help never called
 
   if @outcome is none { return }
   Speaker.wake()

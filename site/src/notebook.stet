@@ -23,14 +23,16 @@ spec fn has_no_repeats(aims: [Aim]) -> Bool {
 
 pub fn Notebook.new() -> Notebook { Notebook { aims: [], pins: [] } }
 
-// Where the highest score is, in a list that has the newest first. Of equals, it's the newest.
+// In a list that has the newest first, this beats every newer score, and no older one beats it.
+spec fn is_best(at: Int, percents: [Percent]) -> Bool {
+  every i, percent in percents {
+    if i < at { percent < percents[at] } else { percent <= percents[at] }
+  }
+}
+
 pub fn best_of(percents: [Percent]) -> Int? {
   claim (result is none) == percents.is_empty()
-  claim if result is some(best) {
-    0 <= best < percents.size and every i, percent in percents {
-      if i < best { percent < percents[best] } else { percent <= percents[best] }
-    }
-  }
+  claim if result is some(best) { 0 <= best < percents.size and is_best(best, percents) }
 
   highest = try percents.max()
   percents.find(highest)
@@ -44,41 +46,40 @@ pub fn Notebook.add(edit self, landed: Aim, percent_of: pure fn(Aim) -> Percent)
     @aims == all
   } else {
     any gone in 0..all.size {
-      @aims == all[..gone] + all[gone + 1..]
-        and not is_protected(all, gone, @pins, percent_of)
-        and every older in gone + 1..all.size { is_protected(all, older, @pins, percent_of) }
+      is_oldest_spare(gone, all, all.map(percent_of), @pins)
+        and @aims == all[..gone] + all[gone + 1..]
     }
   }
 
   // Whatever goes, a throw that's as good is left to go back to.
   claim every before in old @aims {
-    any kept in @aims { percent_of(kept) >= percent_of(before) }
+    @aims.has(before) or any kept in @aims { percent_of(kept) >= percent_of(before) }
   }
 
   var aims = [landed] + @aims.filter(aimed => aimed != landed)
   if aims.size > most_entries {
-    best = aims[best_of(aims.map(percent_of)) else panic("a full notebook has a best")]
-    oldest = aims.find_last_where(aimed => aimed != best and not @pins.has(aimed))
-    _ = aims.remove(oldest else panic("only four entries can be best or pinned"))
+    _ = aims.remove(oldest_spare(aims, aims.map(percent_of), @pins))
   }
 
   @aims = aims
 }
 
-// It's pinned, or it beats every newer throw and no older one beats it.
-spec fn is_protected(
-  aims: [Aim],
-  at: Int,
-  pins: [Aim],
-  percent_of: pure fn(Aim) -> Percent,
-) -> Bool {
-  pins.has(aims[at]) or every i, other in aims {
-    if i < at {
-      percent_of(other) < percent_of(aims[at])
-    } else {
-      percent_of(other) <= percent_of(aims[at])
-    }
-  }
+fn oldest_spare(aims: [Aim], percents: [Percent], pins: [Aim]) -> Int {
+  proved require aims.size == percents.size == 9 and has_no_repeats(aims) and pins.size <= 3
+  claim 4 <= result < 9 and is_oldest_spare(result, aims, percents, pins)
+  claim any other in 0..9 { other != result and percents[other] >= percents[result] }
+
+  best = aims[best_of(percents) else panic("a full notebook has a best")]
+
+  // The best and three pins can't take up all of the five oldest places.
+  prove any i in 4..9 { aims[i] != best and not pins.has(aims[i]) }
+  aims.find_last_where(aimed => aimed != best and not pins.has(aimed))
+    else panic("nothing is spare")
+}
+
+// It's neither best nor pinned, and each older one is.
+spec fn is_oldest_spare(at: Int, aims: [Aim], percents: [Percent], pins: [Aim]) -> Bool {
+  every i in at..aims.size { (is_best(i, percents) or pins.has(aims[i])) == (i != at) }
 }
 
 // Returns false if there's no pin to spare. An entry that has just gone needs none.

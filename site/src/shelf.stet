@@ -18,6 +18,10 @@ pub fn Shelf.change<R: Owned>(
   number: Number,
   make_change: pure fn(edit Notebook) -> R,
 ) -> R {
+  claim every other: Number {
+    other == number or @notebooks.get("{other}") == (old @notebooks).get("{other}")
+  }
+
   var book = @notebook(number)
   answer = make_change(edit book)
   @notebooks["{number}"] = json.encode_raw(book)
