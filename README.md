@@ -64,13 +64,15 @@ result is showing, with a blue ball. The best entry's path lies on the ground as
   oldest that's neither best nor pinned goes.
 - Choosing makes no sound, and calls off any drag of the arrow. A replay leaves your aim and its
   result as they are. Neither counts as a throw or as help, or reorders the notebook. Both bring the
-  courtyard into view.
+  courtyard into view, and a double tap on either doesn't press what scrolls under the finger.
 - Throw, Listen, Show me, Replay, choosing and leaving each cut a replay short. Choosing and Replay
   cut Listen and Show me short. While your own ball is in the air they do nothing, though pins can
   still be changed.
 - Notebooks and pins are saved in the browser, and a change in one tab shows in the others. If
   another tab pushes out the entry that you chose, its result stays in view and can be replayed.
 - Coming back to a courtyard starts straight at power 50, with no result showing.
+- In a window of at least 832 by 704, the page doesn't scroll, and the courtyard makes room for the
+  notebook. A long list or line-up scrolls in its own panel.
 - Older saves start with empty notebooks, so the score by the title may be higher than any entry's.
 - A saved notebook that can't be read counts as empty, and costs no score, star or record of help.
 
@@ -94,10 +96,10 @@ game.stet).
 - Proved: a flight has one strike for each bounce and no others, each with its railing's note.
   However time is cut into frames, the page gives each strike to the speaker once, in order and at
   its own force. Leaving for another courtyard drops the rest of a throw, and starting something
-  else drops the rest of a recording.
+  else drops the rest of a recording or a replay.
 - Proved: the only other note that the speaker gets is one that's pressed while no strike is
-  expected. That press, Throw, Listen and Show me all wake the speaker, so any of them can come
-  first. package.stet keeps every other module from using the browser's sound.
+  expected. That press, Throw, Listen, Show me and Replay all wake the speaker, so any of them can
+  come first. package.stet keeps every other module from using the browser's sound.
 - Only tested: the physics that the proof shares with the code. That's when the ball counts as
   hitting a railing, that a bounce turns it away, how the gale bends it, and that it never passes
   through a railing. So is the loop that moves a throw on at each frame, and that a strike is
@@ -148,6 +150,32 @@ all 9,999. Run it after any change to the physics, the tunes or the layout, or t
 - Only tested: that the help is then saved, and that the mark comes from what's saved, across reloads
   and tabs. progress.tests plays random sessions in two tabs against a plain model of the rules.
 
+**A notebook never loses its best entry or a pinned one** (notebook.stet, shelf.stet).
+- Proved: a notebook has at most eight entries and three pins, no aim twice, and an entry for each
+  pin. Adding a throw puts it first, and keeps the pins and the order of the rest. An entry goes only
+  when there are nine, and it's the oldest that's neither best nor pinned, so one that scores as
+  well always stays. A pin is refused just when it would be the fourth.
+- Proved: changing one courtyard's notebook leaves what's saved of the others alone.
+- Only tested: that the page adds just the throws that land, that it gives these rules each aim's
+  true score, and that a notebook is saved and read back. notebook.tests also compares the rules with
+  a plain model.
+- The notebooks share one saved text, apart from the scores and the help. Damage inside one notebook
+  empties only that one, but if the text is no longer JSON, they all count as empty. As with scores,
+  if two tabs save within a few milliseconds, one change could be lost.
+
+**An entry and its replay are just the throw that was made** (round.stet, game.stet). Only the aim is
+saved, so this relies on a number always giving the same courtyard.
+- Proved: an entry's path, strikes and score are those of a real throw with its aim, and so are a
+  chosen result's. A replay starts the throw whose result is showing from its beginning, and its
+  strikes reach the speaker as any throw's do. Choosing never uses the speaker.
+- Only tested: that choosing sets the aim, and that a replay leaves it alone.
+
+**Only a real throw changes a score or earns a star** (round.stet, game.stet, app.stet).
+- Proved: a result that's chosen from the notebook earns nothing. Choosing and Replay aren't counted
+  as throws or remembered as help, and don't disturb a ball that's in the air. Only the code that
+  moves a throw on can record a score or add an entry.
+- Only tested: that this code records nothing when a replay ends.
+
 Everything that the page draws, its controls and its storage are only tested. test/picture.mjs reads
 screenshots, to check that each railing's foot stands out and that lines fade behind the bars.
 
@@ -159,4 +187,5 @@ screenshots, to check that each railing's foot stands out and that lines fade be
 
 The page uses the starter's look, icons, and the widgets dialog, shortcuts, toasts and tooltips. It
 leaves extra/data_table, since the line-up is two rows of notes whose order is their meaning, with
-nothing to sort, filter or select.
+nothing to sort, filter or select. Nor is the notebook a table: it's at most eight buttons, in an
+order that its rules fix.
