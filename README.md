@@ -71,8 +71,8 @@ result is showing, with a blue ball. The best entry's path lies on the ground as
 - Notebooks and pins are saved in the browser, and a change in one tab shows in the others. If
   another tab pushes out the entry that you chose, its result stays in view and can be replayed.
 - Coming back to a courtyard starts straight at power 50, with no result showing.
-- In a window of at least 832 by 704, the page doesn't scroll, and the courtyard makes room for the
-  notebook. A long list or line-up scrolls in its own panel.
+- In a window of at least 832 by 704, the courtyard makes room for the notebook under it, and a long
+  list or line-up scrolls in its own panel. In a smaller one, the page scrolls to the notebook.
 - Older saves start with empty notebooks, so the score by the title may be higher than any entry's.
 - A saved notebook that can't be read counts as empty, and costs no score, star or record of help.
 
