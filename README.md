@@ -12,8 +12,8 @@ experimental, and it has been tried only in Chromium.
 Listen to the tune. Drag in the courtyard to aim, and let go to throw, or use the sliders, or the
 arrow keys and T. The arrow is straight, but the ball bends the way the leaves blow. Afterward your
 notes are lined up against the tune, each marked right, wrong, missing or extra, and the neighbors
-light a window or two for a good try. **Hint** chalks the next leg of the recorded throw on the
-ground, and **Show me** makes the whole throw.
+light a window or two for a good try. **Skip**, or **S**, ends the wait for your ball. **Hint**
+chalks the next leg of the recorded throw on the ground, and **Show me** makes the whole throw.
 
 The songbook has twelve familiar tunes, and courtyards 13 to 9999 have made-up ones. The address
 names the courtyard, as in `?yard=10`, so you can send one to a friend. Your best scores stay in
@@ -24,7 +24,8 @@ The rules that the brief doesn't give:
   and that's painted in its note's color. The trail, the chalk and the arrow's shaft fade where they
   pass behind the bars.
 - A throw ends silently in the hedge, or after eight seconds, even in mid-air. The next has to wait
-  until then. A throw counts only when it ends, so one that's left in the air is lost.
+  until then, unless you skip. A throw counts only when it ends, so one that's left in the air is
+  lost.
 - The score is 100 × the right notes ÷ the places in the line-up (right, wrong, missing and extra
   together), rounded down. Rhythm doesn't count, and the octave does.
 - Of the line-ups with the fewest edits, the page shows one with the most right notes.
@@ -47,6 +48,24 @@ The rules that the brief doesn't give:
 - If the browser refuses to start sound, or has none, the page says so and plays on. Each press that
   would make a sound tries again, and the message goes once sound starts. Play on hides it until the
   next refusal. A browser that only keeps the page waiting hasn't refused.
+
+### Skipping the wait
+
+While your own ball is in the air, **Skip** shows in the courtyard's top left corner, and **S** does
+the same. The throw lands at once, with the trail, line-up, score, star and notebook entry that
+waiting would have given it, and you can throw again.
+
+- The throw keeps its number, and counts once however often you press. Replay plays it at the usual
+  speed. Skip isn't help, and doesn't move your aim.
+- Every strike still sounds its note. Those that were yet to come are played in order as a quick
+  run, a tenth of a second apart, or closer if that's needed to fit them in half a second. Nothing
+  waits for the run, or cuts it short.
+- At any other time there's no Skip, and S does nothing, even to the focus or the scrolling. It
+  doesn't stop Listen, Show me or a replay.
+- For half a second after Skip goes, a press on its place does nothing. So neither a double click
+  nor one that comes just too late throws a ball.
+- If Skip has the keyboard's focus when it goes, for any reason, Throw gets it without scrolling.
+- Skip hides no railing, and moves neither the courtyard nor Throw.
 
 ### The notebook
 
