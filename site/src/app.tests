@@ -42,7 +42,7 @@ test "the help explains the notebook, and lists its keys" {
   tab = open_tab("/")
   tab.click("How to play")
   expect tab.has_text(css("dialog"), "The notebook holds eight throws")
-  expect tab.texts(css("dialog dt"))[7..] == ["Choose the best", "Replay"]
+  expect tab.texts(css("dialog dt"))[8..] == ["Choose the best", "Replay"]
 }
 
 test "the longest tune and its result fit a phone" {

@@ -8,6 +8,7 @@ import ./ricochets { follows_the_ball, has_every_bounce, is_a_bounce }
 // At this rate the fastest ball moves less than its reach in a tick, so it can't skip a railing.
 pub const ticks_per_second = 240
 pub const longest_flight = 8 * ticks_per_second
+pub const longest_wait = Duration.from_seconds(longest_flight / ticks_per_second)
 
 // How near the ball's center is to a railing's line when they touch.
 pub const reach = 14.0

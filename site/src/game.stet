@@ -117,6 +117,13 @@ pub fn watch() {
   if not @visit.is_throwing() { remember_help() }
 }
 
+// The rest of the flight passes as one long frame, so the ball lands just as it would have.
+pub fn skip() {
+  if not @visit.is_throwing() { return }
+  Speaker.wake()
+  advance(flight.longest_wait)
+}
+
 pub fn take_hint() {
   claim remember_help called
 

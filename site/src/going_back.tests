@@ -2,20 +2,12 @@
 import test_tabs { BrowserTab, css, wait }
 import ./notes { Note }
 import ./player {
-  Earpiece, aim_at, best_by_title, entry, heard, is_ball_home, noted_scores, open_courtyard,
-  shown_aim, throw_at, throw_near_miss, throw_win,
+  Earpiece, aim_at, best_by_title, entry, heard, is_ball_home, noted_scores, open_courtyard, origin,
+  shown_aim, shown_result, throw_at, throw_near_miss, throw_win,
 }
 import ./speaker { Speaker }
 
 with test_tabs, Speaker = Earpiece {}
-
-// The trail, its strikes, the line-up and the score.
-fn shown_result(tab: BrowserTab) -> List<Text> {
-  tab.texts(css(".spot, .verdict h2, .tally, .percent, .line-up li"))
-    + [tab.attribute(css(".trail"), "points") else panic("there's no trail")]
-}
-
-fn origin(tab: BrowserTab) -> List<Text> { tab.texts(css(".verdict .eyebrow")) }
 
 fn chosen(tab: BrowserTab) -> List<Text> { tab.texts(css(`.chosen [aria-current="true"] .aimed`)) }
 

@@ -2,7 +2,7 @@
 import widgets/shortcuts { Command, Listener }
 import ./game
 
-pub type Order = turn(Int) | power(Int) | throw | listen | hint | best | replay
+pub type Order = turn(Int) | power(Int) | throw | skip | listen | hint | best | replay
 
 pub const commands: List<Command<Order>> = [
   Command { id: :turn(-1), label: "Aim left", keys: "left" },
@@ -10,6 +10,7 @@ pub const commands: List<Command<Order>> = [
   Command { id: :power(1), label: "Harder", keys: "up" },
   Command { id: :power(-1), label: "Softer", keys: "down" },
   Command { id: :throw, label: "Throw", keys: "t" },
+  Command { id: :skip, label: "Skip", keys: "s" },
   Command { id: :listen, label: "Listen", keys: "l" },
   Command { id: :hint, label: "Hint", keys: "h" },
   Command { id: :best, label: "Choose the best", keys: "b" },
@@ -24,6 +25,7 @@ pub fn press(key: KeyEvent) {
     :turn(steps) => game.nudge(turn: steps)
     :power(steps) => game.nudge(power: steps)
     :throw => game.throw()
+    :skip => if game.is_throwing { game.skip() } else { return }
     :listen => game.listen()
     :hint => game.take_hint()
     :best => if game.best_entry is some(best) { game.choose(best.aimed) }

@@ -36,6 +36,14 @@ pub fn is_ball_home(tab: BrowserTab) -> Bool {
   tab.attribute(css(".ball"), "transform") == "translate(550.0,656.4)"
 }
 
+// The trail, its strikes, the line-up and the score.
+pub fn shown_result(tab: BrowserTab) -> List<Text> {
+  tab.texts(css(".spot, .verdict h2, .tally, .percent, .line-up li"))
+    + [tab.attribute(css(".trail"), "points") else panic("there's no trail")]
+}
+
+pub fn origin(tab: BrowserTab) -> List<Text> { tab.texts(css(".verdict .eyebrow")) }
+
 // The best scores that the songbook lists.
 pub fn bests(tab: BrowserTab) -> List<Text> {
   tab.click("Songbook")

@@ -46,3 +46,16 @@ test "Listen and Show me start the recording again, even when it's half played" 
   expect visit.advance(500ms).is_empty()
   expect play_out(edit visit) == [:e, :d, :c]
 }
+
+test "one long frame lands a throw just as waiting does" (
+  aimed: Aim,
+  is_unaided: Bool,
+  skip_ms: FrameLength,
+) {
+  var waited = Round(mice)
+  waited.throw(aimed, is_unaided)
+  var skipped = copy waited
+  heard = skipped.advance(Duration.from_ms(skip_ms)) + skipped.advance(flight.longest_wait)
+  expect heard.map(strike => strike.note) == play_out(edit waited)
+  expect skipped == waited
+}

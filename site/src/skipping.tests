@@ -1,0 +1,143 @@
+// Skipping the wait for the player's ball.
+import test_tabs { BrowserTab, css, open_tab, wait }
+import ./player {
+  Earpiece, aim_at, best_by_title, entry, heard, is_ball_home, noted_aims, noted_scores,
+  open_courtyard, origin, shown_aim, shown_result, throw_at,
+}
+import ./speaker { Speaker }
+
+with test_tabs, Speaker = Earpiece {}
+
+fn launch(tab: BrowserTab, turn: Int, power: Int) {
+  aim_at(tab, turn, power)
+  tab.click("Throw")
+}
+
+// In courtyard 1 this plays nothing, and takes five and a half seconds.
+fn launch_drifter(tab: BrowserTab) { launch(tab, 26, 8) }
+
+fn skip(tab: BrowserTab) { tab.press("s") }
+
+test "a throw that would drift for eight seconds lands at once, with its whole trail" {
+  tab = open_courtyard(5)
+  launch(tab, 96, 6)
+  wait(1s)
+  skip(tab)
+  expect origin(tab) == ["Throw 1"] and is_ball_home(tab)
+  expect tab.texts(css(".verdict h2, .percent")) == ["Nothing but hedge", "0%"]
+  expect noted_aims(tab) == ["48.0° right at 6"]
+  skipped = shown_result(tab)
+  throw_at(tab, 96, 6)
+  expect origin(tab) == ["Throw 2"] and shown_result(tab) == skipped
+}
+
+test "a skipped throw is saved at once, and its replay takes its full time" {
+  tab = open_courtyard(1)
+  launch(tab, 59, 38)
+  wait(4s)
+  tab.press("s")
+  expect tab.texts(css(".line-up small")) == ["right", "right", "right", "extra"]
+  expect best_by_title(tab) == ["75%"]
+  tab.reload()
+  tab.set_frame_rate(10)
+  expect best_by_title(tab) == ["75%"] and noted_scores(tab) == "75%"
+  tab.click(entry(1))
+  tab.click("Replay")
+  wait(1s)
+  tab.press("s")
+  wait(6700ms)
+  expect tab.is_visible("Replaying")
+  wait(500ms)
+  expect not tab.is_visible("Replaying")
+}
+
+test "a skipped win earns its star, unless help came before the ball left" {
+  tab = open_courtyard(1)
+  hint = each("never", "before", "in the air")
+  if hint == "before" { tab.click("Hint") }
+  launch(tab, 70, 20)
+  wait(4s)
+  if hint == "in the air" { tab.click("Hint") }
+  skip(tab)
+  expect best_by_title(tab) == [if hint == "before" { "100%" } else { "★ 100%" }]
+  expect tab.is_visible("Next courtyard")
+}
+
+test "a throw counts once however often it's skipped, and the next can follow straight away" {
+  tab = open_courtyard(1)
+  launch_drifter(tab)
+  wait(1s)
+  for _ in 0..3 { tab.press("s") }
+  launch(tab, 57, 64)
+  wait(2500ms)
+  expect not is_ball_home(tab)
+  wait(1s)
+  expect origin(tab) == ["Throw 2"] and best_by_title(tab) == ["★ 100%"]
+  wait(10s)
+  expect noted_scores(tab) == "100% 0%" and heard() == [:e, :d, :c]
+}
+
+test "once the ball has landed, S doesn't record it again" {
+  tab = open_courtyard(1)
+  launch_drifter(tab)
+  tab.press("s")
+  for key in ["progress", "notebooks"] { tab.store(:local, key, none) }
+  tab.press("s")
+  wait(9s)
+  expect tab.stored_keys(:local).is_empty() and origin(tab) == ["Throw 1"]
+}
+
+test "skipping notes the aim that was thrown, and leaves the one that has been set since" {
+  tab = open_courtyard(1)
+  launch_drifter(tab)
+  aim_at(tab, -40, 90)
+  skip(tab)
+  expect noted_aims(tab) == ["13.0° right at 8"] and shown_aim(tab) == ["20.0° left", "90"]
+}
+
+test "before any throw S does nothing, and doesn't move the focus" {
+  tab = open_courtyard(1)
+  tab.press_in("Power", "s")
+  expect tab.count(css(".percent, .entry")) == 0 and tab.is_focused("Power")
+  expect tab.is_visible("Hear the tune") and Speaker.wake.calls.is_empty()
+}
+
+test "S doesn't stop or hurry Listen or Show me" {
+  tab = open_courtyard(1)
+  tab.click(each("Listen", "Show me"))
+  wait(800ms)
+  tab.press("s")
+  expect heard() == [:e]
+  wait(9s)
+  expect heard() == [:e, :d, :c] and tab.count(css(".percent, .entry")) == 0
+}
+
+test "a throw that was left in the air can't be skipped on coming back" {
+  tab = open_courtyard(1)
+  launch(tab, 57, 64)
+  tab.click("Songbook")
+  tab.click(css(".tune:nth-child(2)"))
+  tab.back()
+  tab.press("s")
+  expect tab.count(css(".percent, .entry, .best")) == 0
+}
+
+test "each strike sounds once, at its own force, wherever the skip falls" {
+  tab = open_courtyard(1)
+  launch(tab, 57, 64)
+  wait(600ms * each(0..=4))
+  tab.press("s")
+  wait(9s)
+  expect heard() == [:e, :d, :c]
+  expect Speaker.clang.calls.map(call => call.args.force) == [44, 57, 48]
+}
+
+test "two tabs that skip in the same moment keep both throws" {
+  (first, second) = (open_courtyard(1), open_courtyard(1))
+  launch(first, 57, 64)
+  launch(second, 59, 38)
+  for tab in [first, second] { tab.press("s") }
+  for tab in [first, second] {
+    expect noted_scores(tab) == "75% 100%" and best_by_title(tab) == ["★ 100%"]
+  }
+}
