@@ -65,7 +65,8 @@ waiting would have given it, and you can throw again.
 - For half a second after Skip goes, a press on its place does nothing. So neither a double click
   nor one that comes just too late throws a ball.
 - If Skip has the keyboard's focus when it goes, for any reason, Throw gets it without scrolling.
-- Skip hides no railing, and moves neither the courtyard nor Throw.
+- Skip moves neither the courtyard nor Throw. It hides no railing, unless the top of the courtyard
+  is scrolled away, when it slides down to stay in view.
 
 ### The notebook
 

@@ -1,4 +1,4 @@
-// How the notebook shares the screen with the courtyard, Throw and the result.
+// How the notebook and Skip share the screen with the courtyard, Throw and the result.
 import test_tabs { BoundingBox, BrowserTab, css, open_blank_tab, wait }
 import ./player { Earpiece, entry, heard, open_courtyard, pinned, shown_aim, throw_at }
 import ./speaker { Speaker }
@@ -132,4 +132,39 @@ test "a double tap on an entry doesn't press the control that scrolls under it, 
     is_as_chosen = tab.count(css(".chosen")) == 1 and shown_aim(tab) == ["85.0° left", "100"]
     expect is_as_chosen == (pause == 200ms)
   }
+}
+
+test "Skip shows with the whole courtyard, and moves neither that nor Throw as it comes and goes" {
+  set_time_limit(120s)
+  (width, height) = each((1280, 800), (320, 640))
+  tab = if width == 320 { open_phone(width, height) } else { open_courtyard(4) }
+  tab.resize(width, height)
+
+  // The welcome would move the courtyard as it went.
+  tab.click("Hear the tune")
+  tab.scroll_by(css(".phrase"), 0.0, 250.0)
+  before = tab.bounding_boxes(css(".yard, #throw"))
+  tab.click("Throw")
+  wait(300ms)
+  expect tab.bounding_boxes(css(".yard, #throw")) == before
+  expect is_within(tab.bounding_box("Skip"), before[0])
+  expect is_within(before[0], window(width, height))
+  tab.click("Skip")
+  expect tab.is_visible("Throw 1") and tab.bounding_boxes(css(".yard, #throw")) == before
+}
+
+test "Skip stays in view when the top of the courtyard is scrolled away" {
+  tab = open_phone(320, 640)
+  tab.tap("Throw")
+  tab.scroll_by("Power", 0.0, tab.bounding_box(css(".yard")).y + 80.0)
+  expect tab.bounding_box(css(".yard")).y < -70.0
+  expect is_within(tab.bounding_box("Skip"), window(320, 640))
+}
+
+test "a tap that throws doesn't press the Skip that appears under it" {
+  tab = open_phone(320, 640)
+  tab.tap("Hear the tune")
+  tab.finger_down(css(".yard"), 100.0, 60.0)
+  tab.finger_up()
+  expect tab.is_visible("Skip") and not tab.is_visible("Throw 1")
 }

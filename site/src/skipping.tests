@@ -1,5 +1,5 @@
 // Skipping the wait for the player's ball.
-import test_tabs { BrowserTab, css, open_tab, wait }
+import test_tabs { BrowserTab, css, role, wait }
 import ./player {
   Earpiece, aim_at, best_by_title, entry, heard, is_ball_home, noted_aims, noted_scores,
   open_courtyard, origin, shown_aim, shown_result, throw_at,
@@ -16,14 +16,34 @@ fn launch(tab: BrowserTab, turn: Int, power: Int) {
 // In courtyard 1 this plays nothing, and takes five and a half seconds.
 fn launch_drifter(tab: BrowserTab) { launch(tab, 26, 8) }
 
-fn skip(tab: BrowserTab) { tab.press("s") }
+fn skip(tab: BrowserTab) {
+  if each(true, false) { tab.click("Skip") } else { tab.press("s") }
+}
+
+fn offers_skip(tab: BrowserTab) -> Bool { tab.count(role(:button, "Skip")) == 1 }
+
+test "Skip is offered just while the player's ball is in the air" {
+  tab = open_courtyard(1)
+  expect not offers_skip(tab)
+  launch_drifter(tab)
+  expect offers_skip(tab)
+  wait(5300ms)
+  expect offers_skip(tab)
+  wait(400ms)
+  expect not offers_skip(tab)
+  for other in ["Listen", "Show me", "Replay"] {
+    tab.click(other)
+    wait(800ms)
+    expect not offers_skip(tab)
+  }
+}
 
 test "a throw that would drift for eight seconds lands at once, with its whole trail" {
   tab = open_courtyard(5)
   launch(tab, 96, 6)
   wait(1s)
   skip(tab)
-  expect origin(tab) == ["Throw 1"] and is_ball_home(tab)
+  expect origin(tab) == ["Throw 1"] and is_ball_home(tab) and not offers_skip(tab)
   expect tab.texts(css(".verdict h2, .percent")) == ["Nothing but hedge", "0%"]
   expect noted_aims(tab) == ["48.0° right at 6"]
   skipped = shown_result(tab)

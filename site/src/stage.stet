@@ -9,6 +9,7 @@ import ./levels
 import ./marks { Arrow, Arrowhead, Ball, BestPath, Chalk, ChalkCrosses, Spots, Trail }
 import ./picture
 import ./scenery { Scenery }
+import ./skipping { Skip }
 import ./weather { Leaves }
 
 pub view Stage() {
@@ -32,6 +33,8 @@ view Picture() {
       on.pointerdown={dragging.begin(event)}
       on.pointermove={dragging.follow(event)}
       on.pointerup={dragging.release(event)}
+      // A tap that throws would end in a click on Skip, if that appeared under the finger.
+      on.touchend={event.prevent_default()}
       on.pointercancel={if dragging.is_holding(event) { dragging.cancel() }}
       on.contextmenu={dragging.interrupt(event)}
     >
@@ -40,6 +43,7 @@ view Picture() {
       if game.chalk is some(flown) { <ChalkCrosses flown={flown}/> }
       if game.trail is some(flown) { <Spots flown={flown}/> }
     </svg>
+    <Skip/>
     if game.visit.is_replaying() {
       <p class="replaying"><Icon name={icons.rotate_ccw}/>"Replaying"</p>
     }

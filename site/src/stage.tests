@@ -22,8 +22,10 @@ test "nothing that's laid over the picture hides a railing, on any screen" {
 
   // This has a railing that reaches within a pixel or two of the highest that any can.
   tab.visit("/?yard=210")
-  cover = each(".welcome", ".next", ".replaying")
-  if cover != ".welcome" {
+  cover = each(".welcome", ".next", ".replaying", ".skip")
+  if cover == ".skip" {
+    tab.click("Throw")
+  } else if cover != ".welcome" {
     solution = levels.build(210).puzzle.solution
     tab.set_frame_rate(10)
     throw_at(tab, solution.turn, solution.power)
