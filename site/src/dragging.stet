@@ -10,7 +10,7 @@ var drag: Drag? = none
 // The latest press on the page that didn't start a drag.
 var other_press: PointerEvent? = none
 
-const double_press_ms = 500
+pub const double_press_ms = 500
 const double_press_pixels = 30.0
 
 pub fn is_holding(event: PointerEvent) -> Bool { @drag?.pointer == event.id }

@@ -1,6 +1,6 @@
 // How the notebook and Skip share the screen with the courtyard, Throw and the result.
 import test_tabs { BoundingBox, BrowserTab, css, open_blank_tab, wait }
-import ./player { Earpiece, entry, heard, open_courtyard, pinned, shown_aim, throw_at }
+import ./player { Earpiece, aim_at, entry, heard, open_courtyard, pinned, shown_aim, throw_at }
 import ./speaker { Speaker }
 
 with test_tabs, Speaker = Earpiece {}
@@ -167,4 +167,42 @@ test "a tap that throws doesn't press the Skip that appears under it" {
   tab.finger_down(css(".yard"), 100.0, 60.0)
   tab.finger_up()
   expect tab.is_visible("Skip") and not tab.is_visible("Throw 1")
+}
+
+// Presses whatever is at this point of the window, with a finger if the window is a phone's.
+fn press_window(tab: BrowserTab, x: F64, y: F64, is_phone: Bool) {
+  if is_phone { return tap_window(tab, x, y) }
+  tab.point_at(css("main"), x, y)
+  tab.pointer_down()
+  tab.pointer_up()
+}
+
+test "a double press on Skip, or one that's just too late, presses nothing else" {
+  set_time_limit(120s)
+  is_phone = each(true, false)
+  tab = open_blank_tab()
+  if is_phone { tab.add_touch_screen() }
+  tab.visit("/")
+  tab.set_frame_rate(10)
+  if is_phone { tab.resize(320, 640) } else { tab.resize(1280, 800) }
+
+  // The drifter plays nothing, and the other wins, which brings up Next courtyard.
+  (turn, is_late) = each((26, false), (70, false), (26, true))
+  aim_at(tab, turn, if turn == 26 { 8 } else { 20 })
+  aimed = shown_aim(tab)
+  tab.press("t")
+  tab.scroll_by(css(".yard"), 0.0, -500.0)
+  (skip, yard) = (tab.bounding_box("Skip"), tab.bounding_box(css(".yard")))
+  (x, y) = (skip.x + skip.width - 5.0, skip.y + skip.height / 2.0)
+  if is_late { wait(5500ms) } else { press_window(tab, x, y, is_phone) }
+  wait(200ms)
+  expect not tab.is_visible("Skip")
+  press_window(tab, x, y, is_phone)
+  expect tab.is_visible("Throw 1") and not tab.is_visible("Replaying") and shown_aim(tab) == aimed
+  expect tab.is_focused("Throw") and tab.bounding_box(css(".yard")) == yard
+
+  // Later, that corner is the courtyard's again.
+  wait(600ms)
+  press_window(tab, x, y, is_phone)
+  expect tab.is_visible("Skip")
 }

@@ -1,11 +1,37 @@
 // The button that ends the wait for the player's ball.
+import browser
 import icons { Icon }
+import ./dragging { double_press_ms }
 import ./game
 
+// Skip's place outlasts it for a moment. Otherwise the second half of a double press, or a press
+// that came just too late, would fall on the courtyard and throw.
 pub view Skip() {
-  if game.is_throwing {
+  var keeps_place = false
+
+  task linger {
+    restart on game.is_throwing
+
+    if not game.is_throwing { await sleep(Duration.from_ms(double_press_ms)) }
+    @keeps_place = game.is_throwing
+  }
+
+  if game.is_throwing or @keeps_place {
     <div class="lane">
-      <button class="skip" on.click={game.skip()}><Icon name={icons.skip_forward}/>"Skip"</button>
+      // This gets the focus if Skip goes while it has it, and passes it on.
+      <div class="place" tabindex="-1" on.focus={focus_throw()}>
+        if game.is_throwing {
+          <button class="skip" on.click={game.skip()}>
+            <Icon name={icons.skip_forward}/>"Skip"
+          </button>
+        }
+      </div>
     </div>
   }
+}
+
+// On a phone, `Window.focus` would scroll to Throw, and so move the courtyard.
+fn focus_throw() {
+  throw = document.get_element_by_id("throw") else panic("there's always a Throw button")
+  throw.focus(prevent_scroll: true)
 }

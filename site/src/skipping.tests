@@ -161,3 +161,38 @@ test "two tabs that skip in the same moment keep both throws" {
     expect noted_scores(tab) == "75% 100%" and best_by_title(tab) == ["★ 100%"]
   }
 }
+
+test "Throw gets the focus from Skip, however the wait ends" {
+  tab = open_courtyard(1)
+  launch_drifter(tab)
+  aim_at(tab, -40, 90)
+  tab.focus("Skip")
+  match each("enter", "space", "s", "click", "wait") {
+    "click" => tab.click("Skip")
+    "wait" => wait(6s)
+    key => tab.press(key)
+  }
+
+  expect tab.is_focused("Throw") and origin(tab) == ["Throw 1"]
+  expect noted_aims(tab) == ["13.0° right at 8"] and shown_aim(tab) == ["20.0° left", "90"]
+  wait(1s)
+  expect tab.is_focused("Throw")
+}
+
+test "Throw gets the focus from Skip on going Back" {
+  tab = open_courtyard(1)
+  tab.click("Songbook")
+  tab.click(css(".tune:nth-child(2)"))
+  tab.click("Throw")
+  tab.focus("Skip")
+  tab.back()
+  expect tab.is_focused("Throw") and not offers_skip(tab)
+}
+
+test "a landing leaves the focus alone, if it isn't on Skip" {
+  tab = open_courtyard(1)
+  launch_drifter(tab)
+  tab.focus("Power")
+  wait(6s)
+  expect tab.is_focused("Power") and origin(tab) == ["Throw 1"]
+}
