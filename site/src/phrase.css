@@ -9,8 +9,11 @@ hgroup {
   gap: 0;
   margin-bottom: 0.2rem;
   text-align: center;
+  container-type: inline-size;
 }
 
+/* A title leaves room for a score that's yet to come, so that a landing doesn't move what's below. */
+h2 { justify-self: center; max-width: calc(100cqw - 4.5rem) }
 .eyebrow, h2:last-child { grid-column: 1 / -1 }
 hgroup :global(.best) { margin-inline-start: 0.6rem; line-height: 1 }
 

@@ -1,7 +1,10 @@
 // How the notebook and Skip share the screen with the courtyard, Throw and the result.
 import test_tabs { BoundingBox, BrowserTab, css, open_blank_tab, wait }
-import ./player { Earpiece, aim_at, entry, heard, open_courtyard, pinned, shown_aim, throw_at }
+import ./player {
+  Earpiece, aim_at, best_by_title, entry, heard, open_courtyard, pinned, shown_aim, throw_at,
+}
 import ./speaker { Speaker }
+import ./levels
 
 with test_tabs, Speaker = Earpiece {}
 
@@ -205,4 +208,20 @@ test "a double press on Skip, or one that's just too late, presses nothing else"
   wait(600ms)
   press_window(tab, x, y, is_phone)
   expect tab.is_visible("Skip")
+}
+
+test "the score that a skip brings doesn't wrap a long title, and so move the courtyard or Throw" {
+  set_time_limit(120s)
+
+  // Each title just fits on one line of its panel, but not beside a star.
+  (number, width, height) = each((11, 320, 640), (28, 1280, 800))
+  solution = levels.build(number).puzzle.solution
+  tab = open_courtyard(number)
+  tab.resize(width, height)
+  aim_at(tab, solution.turn, solution.power)
+  tab.press("t")
+  tab.scroll_by(css(".yard"), 0.0, -500.0)
+  before = tab.bounding_boxes(css(".yard, #throw"))
+  tab.click("Skip")
+  expect best_by_title(tab) == ["★ 100%"] and tab.bounding_boxes(css(".yard, #throw")) == before
 }
