@@ -45,9 +45,18 @@ function strength(samples, hertz) {
   return last * last + beforeLast * beforeLast - twiceCosine * last * beforeLast;
 }
 
+const fade = (samples) =>
+  samples.map((sample, i) => sample * Math.sin((Math.PI * i) / samples.length) ** 2);
+
+// The amplitude of this note's pitch in the tenth of a second from this time.
+export function levelOf(name, samples, seconds) {
+  const faded = fade(samples.subarray(samplesIn(seconds), samplesIn(seconds + 0.1)));
+  return (4 * Math.sqrt(strength(faded, concertPitches[name]))) / faded.length;
+}
+
 // The strongest frequency from 50 Hz to 12,800, to the nearest three cents.
 function findPitch(samples) {
-  const faded = samples.map((sample, i) => sample * Math.sin((Math.PI * i) / samples.length) ** 2);
+  const faded = fade(samples);
   const candidates = Array.from({ length: 8 * 400 }, (_, i) => 50 * 2 ** (i / 400));
   const strengths = candidates.map((hertz) => strength(faded, hertz));
   return candidates[strengths.indexOf(Math.max(...strengths))];

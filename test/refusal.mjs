@@ -50,3 +50,10 @@ test("a warning that's been dismissed comes back at the next refusal", async () 
   const dismissed = [click("Play on"), wait(1), warnsOfSound(false)];
   await record(1, `studio.refuseSound("won't resume")`, refused, dismissed, refused);
 });
+
+test("Skip tries again too, and its last note is held while sound starts", async () => {
+  const refused = [`studio.refuseSound("won't resume")`, ...throwAt(57, 64), wait(0.1)];
+  const skipped = ["studio.allowSound()", click("Skip"), wait(1), warnsOfSound(false), hasWon];
+  const { names } = await record(1, refused, warnsOfSound(true), skipped);
+  assert.deepEqual(names, ["C"]);
+});

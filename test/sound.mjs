@@ -2,7 +2,7 @@
 // Plays the built page in Chromium, and listens to the samples that reach its loudspeaker.
 import assert from "node:assert/strict";
 import { test } from "node:test";
-import { lastAbove } from "./ear.mjs";
+import { lastAbove, levelOf } from "./ear.mjs";
 import { chromium, click, firstPresses, record, throwAt, wait } from "./recording.mjs";
 
 for (const [name, press] of Object.entries(firstPresses)) {
@@ -77,6 +77,30 @@ test("a flurry of the hardest hits doesn't clip, or lose a note", async () => {
   // Its first four strikes come within half a second, with forces of 83 and up.
   const { names } = await record(3, throwAt(-48, 100), wait(4));
   assert.equal(names.join(" "), "D C′ D C′ D G D");
+});
+
+const skipped = (turn, power) => [...throwAt(turn, power), wait(0.1), click("Skip"), wait(4)];
+
+test("a skip plays the strikes that were yet to come, a tenth of a second apart", async () => {
+  for (const [yard, turn, power, tune] of [[1, 57, 64, "EDC"], [5, -60, 81, "AAAF"]]) {
+    const { notes, right } = await record(yard, skipped(turn, power));
+    const start = notes[0].seconds;
+    const tenths = notes.map((note) => Math.round(10 * (note.seconds - start)));
+
+    // So soon after three hard hits, the softer F makes no jump in the treble. Its pitch shows it.
+    assert.deepEqual(tenths, [0, 1, 2]);
+    for (const name of new Set(tune)) {
+      const first = [0, 1, 2, 3].find((i) => levelOf(name, right, start + i / 10) > 0.02);
+      assert.equal(first, tune.indexOf(name), `${name} comes in at place ${first}`);
+    }
+  }
+});
+
+test("skipping a flurry of the hardest hits, or 19 strikes, doesn't clip", async () => {
+  for (const [yard, turn, power] of [[3, -48, 100], [16, 60, 88]]) {
+    const { right } = await record(yard, skipped(turn, power));
+    assert.ok(lastAbove(0.002, right) > 1, "it's silent");
+  }
 });
 
 test("a railing is heard on its own side", async () => {

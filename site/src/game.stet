@@ -121,7 +121,7 @@ pub fn watch() {
 pub fn skip() {
   if not @visit.is_throwing() { return }
   Speaker.wake()
-  advance(flight.longest_wait)
+  advance(flight.longest_wait, is_skip: true)
 }
 
 pub fn take_hint() {
@@ -198,7 +198,7 @@ spec fn clangs() -> [(Note, Force)] {
   Speaker.clang.calls.map(call => (call.args.note, call.args.force))
 }
 
-fn sound(note: Note, force: Force, railing: Int?) {
+fn sound(note: Note, force: Force, railing: Int?, delay: Duration = 0s) {
   claim clangs() == [(note, force)]
 
   pan = if railing is some(i) {
@@ -207,7 +207,7 @@ fn sound(note: Note, force: Force, railing: Int?) {
     0.0
   }
 
-  Speaker.clang(note, force, pan)
+  Speaker.clang(note, force, pan, delay)
   @notes_sounded += 1
   show_chime(Chime { id: @notes_sounded, note, force, railing })
 }
@@ -220,7 +220,12 @@ action show_chime(chime: Chime) {
   @chimes.retain(other => other.id != chime.id)
 }
 
-fn play_on(time: Duration) {
+// Struck together, a skip's notes would merge into one. So they're played as a run, which is kept
+// short, since the next throw needn't wait for it.
+const widest_run_gap = 100ms
+const longest_run = 500ms
+
+fn play_on(time: Duration, is_skip: Bool) {
   // The speaker gets each strike that falls due, in order, and nothing else.
   claim Round.advance.calls.size == 1
   claim every Round.advance() returned due {
@@ -229,14 +234,17 @@ fn play_on(time: Duration) {
 
   // The phrase mustn't give away which railings played it.
   is_unseen = @visit.playing?.activity == :listening
-  for strike in @visit.advance(time) {
-    sound(strike.note, strike.force, railing: if is_unseen { none } else { strike.railing })
+  strikes = @visit.advance(time)
+  for i, strike in strikes {
+    railing: Int? = if is_unseen { none } else { strike.railing }
+    delay = if is_skip { min(widest_run_gap, longest_run / strikes.size) * i } else { 0s }
+    sound(strike.note, strike.force, railing, delay: delay)
   }
 }
 
-fn advance(time: Duration) {
+fn advance(time: Duration, is_skip: Bool = false) {
   was_playing = @visit.playing?.activity
-  play_on(time)
+  play_on(time, is_skip)
   if was_playing is some(:throwing(thrown, _))
       and not @is_throwing
       and @visit.earned() is some(best) {

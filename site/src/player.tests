@@ -9,7 +9,7 @@ pub data Earpiece {}
 
 pub Earpiece is Speaker {
   fn wake(self) {}
-  fn clang(self, _note: Note, _force: Force, _pan: F64) {}
+  fn clang(self, _note: Note, _force: Force, _pan: F64, _delay: Duration) {}
 }
 
 pub fn heard() -> List<Note> {

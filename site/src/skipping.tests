@@ -152,6 +152,29 @@ test "each strike sounds once, at its own force, wherever the skip falls" {
   expect Speaker.clang.calls.map(call => call.args.force) == [44, 57, 48]
 }
 
+fn delays_ms() -> List<Int> { Speaker.clang.calls.map(call => call.args.delay.ms()) }
+
+test "the strikes that were yet to come are played as a run, and no others are held back" {
+  tab = open_courtyard(1)
+  launch(tab, 59, 38)
+  wait(1s)
+  tab.press("s")
+  expect heard() == [:e, :d, :c, :e] and delays_ms() == [0, 0, 100, 200]
+
+  tab.click("Replay")
+  wait(9s)
+  expect delays_ms()[4..] == [0, 0, 0, 0]
+}
+
+test "a run of 19 notes fits in half a second" {
+  tab = open_courtyard(16)
+  launch(tab, 60, 88)
+  tab.press("s")
+  delays = delays_ms()
+  expect delays.size == 19 and delays[18] < 500
+  for i in 1..19 { expect delays[i] - delays[i - 1] >= 26 }
+}
+
 test "two tabs that skip in the same moment keep both throws" {
   (first, second) = (open_courtyard(1), open_courtyard(1))
   launch(first, 57, 64)

@@ -10,18 +10,18 @@ pub port Speaker {
   // Call this while handling a click or a key. Some browsers won't start sound at any other time.
   wake()
 
-  // `pan` runs from -1 on the left to 1 on the right.
-  clang(note: Note, force: Force, pan: F64)
+  // `pan` runs from -1 on the left to 1 on the right. The note starts once `delay` has passed.
+  clang(note: Note, force: Force, pan: F64, delay: Duration)
 }
 
 pub data Synthesizer {}
 
 pub Synthesizer is Speaker {
   fn wake(self) { start_audio() }
-  fn clang(self, note: Note, force: Force, pan: F64) {
+  fn clang(self, note: Note, force: Force, pan: F64, delay: Duration) {
     claim synthesize(note, force) called and synthesize.calls.size == 1
 
-    synthesize(note, force, pan)
+    synthesize(note, force, pan, delay)
   }
 }
 
@@ -85,10 +85,10 @@ action resume(context: AudioContext) {
 
   @shows_refusal = false
   Clang { note, force, pan, struck_at } = @held.take() else return
-  if Clock.monotonic() - struck_at < longest_hold { synthesize(note, force, pan) }
+  if Clock.monotonic() - struck_at < longest_hold { synthesize(note, force, pan, delay: 0s) }
 }
 
-fn synthesize(note: Note, force: Force, pan: F64) {
+fn synthesize(note: Note, force: Force, pan: F64, delay: Duration) {
   // It rings each of this strike's tones once, or none if the browser won't play sound.
   claim before ring(tone) {
     Mode.all.get(ring.calls.size) is some(mode) and identical(tone, mode.tone(note, force))
@@ -107,10 +107,10 @@ fn synthesize(note: Note, force: Force, pan: F64) {
     return
   }
 
-  now = context.current_time + 0.01
+  start = context.current_time + 0.01 + delay.float_seconds()
   position = StereoPannerNode(context, pan: pan)
   position.connect(input)
-  for mode in Mode.all { ring(mode.tone(note, force), context, position, now) }
+  for mode in Mode.all { ring(mode.tone(note, force), context, position, start) }
 }
 
 fn ring(tone: Tone, context: AudioContext, output: AudioNode, start: F64) {
