@@ -45,6 +45,13 @@ test "the help explains the notebook, and lists its keys" {
   expect tab.texts(css("dialog dt"))[8..] == ["Choose the best", "Replay"]
 }
 
+test "the help explains Skip, and lists its key" {
+  tab = open_tab("/")
+  tab.click("How to play")
+  expect tab.has_text(css("dialog"), "Skip or S lands it at once")
+  expect tab.texts(css("dialog dt"))[5] == "Skip" and tab.texts(css("dialog dd"))[5] == "S"
+}
+
 test "the longest tune and its result fit a phone" {
   set_time_limit(120s)
   tab = open_tab("/?yard=10")

@@ -44,6 +44,11 @@ pub view Help(on.close) {
       " straight, but the ball bends the way the leaves blow. When you’re close, use the sliders."
     </p>
     <p>
+      <strong>"Skip."</strong>
+      " While your ball is in the air, Skip or S lands it at once, and plays any notes that are left"
+      " in a quick run. The throw counts just as if you’d waited, and skipping isn’t help."
+    </p>
+    <p>
       <strong>"Compare."</strong>
       " Each place in the line-up is right, wrong, missing or extra, and your score is the share"
       " that are right."
