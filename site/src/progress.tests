@@ -94,7 +94,16 @@ test "a save from before help was remembered keeps its scores and stars, and has
   expect bests(tab) == ["★ 100%", "★ 100%"]
 }
 
-type Move = hint | show_me | listen | throw_win | throw_near_miss | land | reload | leave_and_return
+type Move =
+  | hint
+  | show_me
+  | listen
+  | throw_win
+  | throw_near_miss
+  | land
+  | skip
+  | reload
+  | leave_and_return
 
 // What a throw that's in the air will be worth if it lands.
 data Stake { percent: Int, has_star: Bool }
@@ -102,7 +111,7 @@ data Stake { percent: Int, has_star: Bool }
 test "whatever two tabs do, the score, the star and the warning follow the rules" {
   set_time_limit(120s)
   var rng = random.new(each(1..=16))
-  moves = List.filled_by(8, _ => Move.all[rng.below(Move.all.size)]) + [Move.land]
+  moves = List.filled_by(8, _ => Move.all[rng.below(Move.all.size)]) + [Move.skip, Move.land]
   tabs = [open_tab("/?yard=1"), open_tab("/?yard=1")]
   var in_the_air: List<Stake?> = [none, none]
   var landed = List<Stake>(), has_had_help = false
@@ -133,6 +142,10 @@ test "whatever two tabs do, the score, the star and the warning follow the rules
         for edit stake in in_the_air {
           if stake.take() is some(won) { landed.push(won) }
         }
+      }
+      :skip => {
+        tab.press("s")
+        if in_the_air[i].take() is some(won) { landed.push(won) }
       }
       :reload => {
         tab.reload()
