@@ -65,8 +65,9 @@ waiting would have given it, and you can throw again.
 - For half a second after Skip goes, a press on its place does nothing. So neither a double click
   nor one that comes just too late throws a ball.
 - If Skip has the keyboard's focus when it goes, for any reason, Throw gets it without scrolling.
-- Skip moves neither the courtyard nor Throw. It hides no railing, unless the top of the courtyard
-  is scrolled away, when it slides down to stay in view.
+- Skip moves neither the courtyard nor Throw, and a long title leaves room for its score so that the
+  landing doesn't either. Skip hides no railing, unless the top of the courtyard is scrolled away,
+  when it slides down to stay in view.
 
 ### The notebook
 
@@ -115,15 +116,16 @@ those in game.stet and speaker.stet also rely on Stet's experimental model of a 
 game.stet).
 - Proved: a flight has one strike for each bounce and no others, each with its railing's note.
   However time is cut into frames, the page gives each strike to the speaker once, in order and at
-  its own force. Leaving for another courtyard drops the rest of a throw, and starting something
-  else drops the rest of a recording or a replay.
+  its own force, and a skip is just one long frame. Leaving for another courtyard drops the rest of
+  a throw, and starting something else drops the rest of a recording or a replay.
 - Proved: the only other note that the speaker gets is one that's pressed while no strike is
-  expected. That press, Throw, Listen, Show me and Replay all wake the speaker, so any of them can
-  come first. package.stet keeps every other module from using the browser's sound.
+  expected. That press, Throw, Skip, Listen, Show me and Replay all wake the speaker, so any of them
+  can come first. package.stet keeps every other module from using the browser's sound.
 - Only tested: the physics that the proof shares with the code. That's when the ball counts as
   hitting a railing, that a bounce turns it away, how the gale bends it, and that it never passes
   through a railing. So is the loop that moves a throw on at each frame, and that a strike is
-  expected just while a ball is seen flying or the tune has notes to come.
+  expected just while a ball is seen flying or the tune has notes to come. So is the spacing of a
+  skip's run, whose last notes may overlap whatever is started within half a second.
 
 **The score uses the fewest edits** (scoring.stet, fewest_edits.stet).
 - Proved: the line-up holds both lists in order, no line-up has fewer edits, and none with as few
@@ -195,6 +197,15 @@ saved, so this relies on a number always giving the same courtyard.
   as throws or remembered as help, and don't disturb a ball that's in the air. Only the code that
   moves a throw on can record a score or add an entry.
 - Only tested: that this code records nothing when a replay ends.
+
+**A skipped throw gets just what waiting would have given it, once** (round.stet, game.stet).
+- Proved: however a throw's time is cut into frames, it lands with the same trail, line-up, score,
+  throw number and mark for a star. A frame of eight seconds always lands it, unless the clock has
+  run back to before the throw.
+- Proved: with no ball in the air, as after a skip, Skip leaves what's playing, the result and the
+  throw number alone. It never asks for help to be remembered.
+- Only tested: that Skip is one such frame, that the landing is then saved just once, and that the
+  aim stays put. The random sessions in progress.tests skip too.
 
 Everything that the page draws, its controls and its storage are only tested. test/picture.mjs reads
 screenshots, to check that each railing's foot stands out and that lines fade behind the bars.

@@ -119,6 +119,9 @@ pub fn watch() {
 
 // The rest of the flight passes as one long frame, so the ball lands just as it would have.
 pub fn skip() {
+  claim if old @visit.is_throwing() { Speaker.wake called } else { identical(@visit, old @visit) }
+  claim never uses remember_help
+
   if not @visit.is_throwing() { return }
   Speaker.wake()
   advance(flight.longest_wait, is_skip: true)

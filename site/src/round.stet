@@ -232,6 +232,13 @@ pub fn Round.advance(edit self, time: Duration) -> List<Strike> {
       and after.playback.tick() < after.playback.flown.path.size
   }
 
+  // Nothing outlasts the longest wait, so that much time is a skip.
+  claim if time >= flight.longest_wait
+      and old @playing is some(before)
+      and before.playback.elapsed >= 0s {
+    @playing is none
+  }
+
   // Help is never forgotten, and only watching counts as more of it.
   claim if old @playing?.activity == :watching {
     @hints >= old @hints
@@ -254,4 +261,37 @@ pub fn Round.advance(edit self, time: Duration) -> List<Strike> {
 
   @playing = none
   due
+}
+
+// However the time is cut into frames, a ball that has landed leaves the same result, throw number
+// and chalk. So a skip, whose last frame is the longest wait, gives just what waiting does.
+pub proof fn every_wait_ends_alike(thrown: Round, frames: [Duration], other_frames: [Duration]) {
+  require thrown.is_throwing()
+  claim if thrown.landed_after(frames) is some(one)
+      and thrown.landed_after(other_frames) is some(other) {
+    identical(one, other)
+  }
+}
+
+fn Round.landed_after(self, frames: [Duration]) -> Round? {
+  require @is_throwing()
+  claim if result is some(landed) { landed.is_outcome_of(self) }
+
+  var later = self
+  for frame in frames {
+    invariant later.is_outcome_of(self)
+      or (later.playing?.activity == @playing?.activity
+        and identical(later, Round { ..self, playing: later.playing }))
+
+    _ = later.advance(frame)
+  }
+
+  if later.playing is none { later } else { none }
+}
+
+spec fn Round.is_outcome_of(self, thrown: Round) -> Bool {
+  thrown.playing?.activity is some(:throwing(aimed, is_unaided))
+    and @latest?.aimed == aimed
+    and @latest?.source == :landing(is_unaided)
+    and identical(self, Round { ..thrown, playing: none, latest: @latest })
 }
