@@ -99,8 +99,14 @@ result is showing, with a blue ball. The best entry's path lies on the ground as
 
 ## The rules that it keeps
 
-The .stet and .tests files named here are in site/src. A proof covers the calls that return, and
-those in game.stet and speaker.stet also rely on Stet's experimental model of a page.
+The .stet and .tests files named here are in site/src. These limits apply to every rule below:
+- The proofs are about the game's rules. What the page draws, that each button, key and drag does
+  its own job and nothing more, and all saving and loading are only tested.
+- A proof says nothing about code that crashes or never finishes. Those in game.stet and
+  speaker.stet also rely on Stet's experimental model of a page.
+- If two tabs save within a few milliseconds, one's score, star, help or notebook change can be lost.
+- Scores, help and notebooks are saved apart, so damage to one spares the others. But if the saved
+  scores or help can't be read, they count as empty for every courtyard, and the page doesn't say so.
 
 **Every phrase comes from a real throw** (puzzle.stet, round.stet, levels.stet).
 - Proved: a phrase has three to seven notes, and is just what one throw plays in that courtyard and
@@ -108,44 +114,45 @@ those in game.stet and speaker.stet also rely on Stet's experimental model of a 
   start that throw from its beginning, unless the player's ball is in the air.
 - Checked as each courtyard is built: the phrase survives a slip of half a degree and two points of
   power, the starting aim doesn't win, and the recorded throw fails without the gale. layout.stet
-  proposes courtyards by planting railings in a ball's way, and it's proved that one that fails
-  these checks is never handed out.
-- Only tested: that the search ends, for all 9,999 courtyards, by slow/every-courtyard.sh.
+  tries layouts until one passes, and it's proved that one that fails is never used.
+- Only tested: that one does pass, for all 9,999 courtyards, by slow/every-courtyard.sh.
 
 **Each strike sounds exactly one note** (flight.stet, ricochets.stet, playback.stet, round.stet,
-game.stet).
-- Proved: a flight has one strike for each bounce and no others, each with its railing's note.
-  However time is cut into frames, the page gives each strike to the speaker once, in order and at
-  its own force, and a skip is just one long frame. Leaving for another courtyard drops the rest of
-  a throw, and starting something else drops the rest of a recording or a replay.
-- Proved: the only other note that the speaker gets is one that's pressed while no strike is
-  expected. That press, Throw, Skip, Listen, Show me and Replay all wake the speaker, so any of them
-  can come first. package.stet keeps every other module from using the browser's sound.
-- Only tested: the physics that the proof shares with the code. That's when the ball counts as
-  hitting a railing, that a bounce turns it away, how the gale bends it, and that it never passes
-  through a railing. So is the loop that moves a throw on at each frame, and that a strike is
-  expected just while a ball is seen flying or the tune has notes to come. So is the spacing of a
-  skip's run, whose last notes may overlap whatever is started within half a second.
+game.stet). The exceptions are that leaving drops the rest of a throw, that Listen, Show me and a
+replay can be cut short, and that notes are dropped while the browser's sound is starting or refused.
+- Proved: a flight has one strike for each bounce and no others, each with its railing's note. At
+  any frame rate, the speaker is given each strike once, in order and at its own force.
+- Proved: the only other note that the speaker gets is one that you press while no strike is
+  expected. That press, Throw, Skip, Listen, Show me and Replay all ask the browser to start sound,
+  so any of them can come first. package.stet keeps every other module from using sound.
+- Only tested: the physics. That's when the ball counts as hitting a railing, that a bounce turns it
+  away, how the gale bends it, and that it never passes through a railing.
+- Only tested: that the page keeps a throw moving, and that a strike is expected just while a ball
+  is seen flying or the tune has notes to come.
+- Only tested: that Skip plays the strikes that were left, and how it spaces them. The last of them
+  may overlap whatever is started within half a second.
 
 **The score uses the fewest edits** (scoring.stet, fewest_edits.stet).
 - Proved: the line-up holds both lists in order, no line-up has fewer edits, and none with as few
   has more right notes. The score is the share of its places that are right, and only the phrase
   itself scores 100. In a line-up of up to 100 places, a note that's marked right earns something.
-  No throw scores less than it did in an older save, where each edit cost a share of the longer list.
+  No throw scores less than it did under the page's first way of scoring.
 - Proved: one stray note, wherever it falls, adds at most one edit. If the throw is otherwise
-  perfect, every note of the phrase stays right and the score is 75 or more. What's scored is the
-  throw that was made, with the player's aim.
+  perfect, every note of the phrase stays right and the score is 75 or more. A poorer throw has no
+  such promise: against F A C′, the notes C′ C score 25, but C′ C D′ score 0.
+- Proved: what's scored is the throw that was made, with the player's aim.
 - Only tested: the choice among line-ups that tie on both edits and right notes.
 
 **Lengths set pitches, and harder hits sound brighter** (notes.stet, timbre.stet, speaker.stet).
 - Proved: a longer bar rings lower. A clang's lowest tone has its note's pitch, and at least a
-  twentieth of full volume even for the lightest graze. A ball that comes at a railing faster never
-  has less force, and 7 cm a second more always adds some, up to 800. More force makes every tone
-  louder, and every overtone louder against the note's own. The synthesizer rings just those tones,
-  all or none.
-- Only tested: that it does ring them, all that Web Audio then does, the tuning to concert pitch,
-  working out the ball's speed toward a railing, that no gale takes it past 800 cm a second,
-  holding a note while sound starts, and what happens when it's refused.
+  twentieth of full volume even for the lightest graze.
+- Proved: a ball that comes at a railing faster never has less force. Up to 800 cm a second, going
+  7 cm a second faster always adds force. More force makes every tone louder, and the overtones gain
+  more than the lowest tone does.
+- Proved: for each clang, the synthesizer starts either all of those tones or none, and no others.
+- Only tested: that it does start them, and all that the browser then does with them. So are the
+  tuning to concert pitch, working out the ball's speed toward a railing, that no gale takes it past
+  800 cm a second, and what happens while sound is starting or refused.
 
 test/sound.mjs plays the built page in Chromium, and measures the samples that would reach the
 loudspeaker: how many notes there are, and their pitch, timing, loudness, brightness and side, and
@@ -160,30 +167,27 @@ all 9,999. Run it after any change to the physics, the tunes or the layout, or t
 **No score or star is ever lost** (progress.stet).
 - Proved: recording a throw keeps the better score and any star, gives nothing more, and leaves the
   other courtyards alone. The first unsolved courtyard is the first without a score of 100.
-- Only tested: that the page records just the throws that end, and that older saves still open.
-- A browser has no lock on its storage, so if balls land in two tabs within a few milliseconds, one
-  score could be lost. Help is saved apart from the scores, so it can't overwrite one.
+- Only tested: that the page records just the throws that end, that nothing else changes the saved
+  scores, and that older saves still open.
 
 **No ball that's thrown after help earns a star** (round.stet, progress.stet, game.stet).
 - Proved: a throw is marked as unaided or not when the ball leaves, and nothing changes that mark
-  before it lands. It earns a star just when it's unaided and plays the phrase. Every hint, and every
-  Show me that plays, asks for the help to be remembered. Adding a courtyard to those that have had
-  help adds no other, and drops none.
-- Only tested: that the help is then saved, and that the mark comes from what's saved, across reloads
-  and tabs. progress.tests plays random sessions in two tabs against a plain model of the rules.
+  before it lands. It earns a star just when it's marked unaided and plays the phrase.
+- Proved: every hint, and every Show me that plays, asks for the help to be remembered. Adding a
+  courtyard to those that have had help adds no other, and drops none.
+- Only tested: that the help is then remembered, and that the mark is right, across reloads and
+  tabs. progress.tests plays random sessions in two tabs against a plain model of the rules.
 
 **A notebook never loses its best entry or a pinned one** (notebook.stet, shelf.stet).
 - Proved: a notebook has at most eight entries and three pins, no aim twice, and an entry for each
   pin. Adding a throw puts it first, and keeps the pins and the order of the rest. An entry goes only
-  when there are nine, and it's the oldest that's neither best nor pinned, so one that scores as
-  well always stays. A pin is refused just when it would be the fourth.
-- Proved: changing one courtyard's notebook leaves what's saved of the others alone.
-- Only tested: that the page adds just the throws that land, that it gives these rules each aim's
-  true score, and that a notebook is saved and read back. notebook.tests also compares the rules with
-  a plain model.
-- The notebooks share one saved text, apart from the scores and the help. Damage inside one notebook
-  empties only that one, but if the text is no longer JSON, they all count as empty. As with scores,
-  if two tabs save within a few milliseconds, one change could be lost.
+  when there are nine, and it's the oldest that's neither best nor pinned. A pin is refused just when
+  it would be the fourth.
+- Proved: changing one courtyard's notebook leaves the others alone.
+- Only tested: that the page adds just the throws that land, and that it picks the best by each
+  entry's true score. notebook.tests also compares the rules with a plain model.
+- Damage inside one saved notebook empties only that one. But they share one saved text, and if
+  that's no longer JSON, they all count as empty.
 
 **An entry and its replay are just the throw that was made** (round.stet, game.stet). Only the aim is
 saved, so this relies on a number always giving the same courtyard.
@@ -193,22 +197,23 @@ saved, so this relies on a number always giving the same courtyard.
 - Only tested: that choosing sets the aim, and that a replay leaves it alone.
 
 **Only a real throw changes a score or earns a star** (round.stet, game.stet, app.stet).
-- Proved: a result that's chosen from the notebook earns nothing. Choosing and Replay aren't counted
-  as throws or remembered as help, and don't disturb a ball that's in the air. Only the code that
-  moves a throw on can record a score or add an entry.
-- Only tested: that this code records nothing when a replay ends.
+- Proved: a result that's chosen from the notebook earns nothing. Showing it, or starting a replay,
+  doesn't count as a throw or disturb a ball that's in the air. Neither is remembered as help.
+- Proved: the rules that record a score and add an entry are used in just one place, the code that
+  moves a ball on.
+- Only tested: that this code records nothing when a replay, Listen or Show me ends.
 
-**A skipped throw gets just what waiting would have given it, once** (round.stet, game.stet).
-- Proved: however a throw's time is cut into frames, it lands with the same trail, line-up, score,
-  throw number and mark for a star. A frame of eight seconds always lands it, unless the clock has
-  run back to before the throw.
+**A skipped throw gets just what waiting would have given it, once** (round.stet, game.stet). Skip
+works by moving the throw on eight seconds in one step.
+- Proved: such a step always lands the ball, so long as the page's clock never runs backward. In one
+  step or many, it lands with the same trail, line-up, score, throw number and right to a star.
 - Proved: with no ball in the air, as after a skip, Skip leaves what's playing, the result and the
-  throw number alone. It never asks for help to be remembered.
-- Only tested: that Skip is one such frame, that the landing is then saved just once, and that the
-  aim stays put. The random sessions in progress.tests skip too.
+  throw number alone. Skip is never remembered as help.
+- Only tested: that Skip does take that step, that the score, star and entry are then saved just
+  once, and that the aim stays put. The random sessions in progress.tests skip too.
 
-Everything that the page draws, its controls and its storage are only tested. test/picture.mjs reads
-screenshots, to check that each railing's foot stands out and that lines fade behind the bars.
+test/picture.mjs reads screenshots, to check that each railing's foot stands out and that lines fade
+behind the bars.
 
     stet prove --thorough
     stet test --thorough --scripts    # needs node and Chromium
