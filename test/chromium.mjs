@@ -78,6 +78,7 @@ export async function launch(site, prelude) {
       await send("Page.navigate", { url }, sessionId);
 
       return {
+        send: (method, params) => send(method, params, sessionId),
         async run(expression) {
           const options = { expression, awaitPromise: true, returnByValue: true };
           const { result, exceptionDetails } = await send("Runtime.evaluate", options, sessionId);

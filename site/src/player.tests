@@ -1,5 +1,5 @@
 // Steps that the page tests share.
-import test_tabs { BrowserTab, css, open_tab, wait }
+import test_tabs { BrowserTab, css, open_blank_tab, open_tab, wait }
 import ./flight { Force }
 import ./notes { Note }
 import ./speaker { Speaker }
@@ -71,6 +71,31 @@ pub fn open_courtyard(number: Int) -> BrowserTab {
   tab.set_frame_rate(10)
   tab
 }
+
+pub fn open_touch_screen(number: Int, width: Int, height: Int) -> BrowserTab {
+  tab = open_blank_tab()
+  tab.add_touch_screen()
+  tab.visit("/?yard={number}")
+  tab.resize(width, height)
+  tab.set_frame_rate(10)
+  tab
+}
+
+// Presses whatever is at this point of the window, with a finger or with the mouse.
+pub fn press_window(tab: BrowserTab, x: F64, y: F64, is_finger: Bool) {
+  front = css(if tab.count(css("dialog")) > 0 { "dialog" } else { "main" })
+  box = tab.bounding_box(front)
+  if is_finger {
+    tab.finger_down(front, x - box.x, y - box.y)
+    tab.finger_up()
+  } else {
+    tab.point_at(front, x - box.x, y - box.y)
+    tab.pointer_down()
+    tab.pointer_up()
+  }
+}
+
+pub fn tap_window(tab: BrowserTab, x: F64, y: F64) { press_window(tab, x, y, true) }
 
 // The button that chooses the entry at this place in the notebook, counting from 1.
 pub fn entry(place: Int) -> Text { css(".entry:nth-child({place}) .recall") }

@@ -1,7 +1,8 @@
 // How the notebook and Skip share the screen with the courtyard, Throw and the result.
 import test_tabs { BoundingBox, BrowserTab, css, open_blank_tab, wait }
 import ./player {
-  Earpiece, aim_at, best_by_title, entry, heard, open_courtyard, pinned, shown_aim, throw_at,
+  Earpiece, aim_at, best_by_title, entry, heard, open_courtyard, open_touch_screen, pinned,
+  press_window, shown_aim, tap_window, throw_at,
 }
 import ./speaker { Speaker }
 import ./levels
@@ -70,11 +71,7 @@ test "B brings the best into view in a list that scrolls" {
 }
 
 fn open_phone(width: Int, height: Int) -> BrowserTab {
-  tab = open_blank_tab()
-  tab.add_touch_screen()
-  tab.visit("/?yard=4")
-  tab.resize(width, height)
-  tab.set_frame_rate(10)
+  tab = open_touch_screen(4, width, height)
   fill_notebook(tab)
   tab
 }
@@ -109,13 +106,6 @@ test "on a phone, a tap on an entry or on Replay shows the whole courtyard, and 
   tab.tap("Pin straight at power 50")
   expect pinned(tab) == ["straight at 50"]
   expect is_within(tab.bounding_box("Pin straight at power 50"), window(width, height))
-}
-
-// Taps whatever is at this point of the window.
-fn tap_window(tab: BrowserTab, x: F64, y: F64) {
-  page = tab.bounding_box(css("main"))
-  tab.finger_down(css("main"), x - page.x, y - page.y)
-  tab.finger_up()
 }
 
 test "a double tap on an entry doesn't press the control that scrolls under it, but a later tap does" {
@@ -170,14 +160,6 @@ test "a tap that throws doesn't press the Skip that appears under it" {
   tab.finger_down(css(".yard"), 100.0, 60.0)
   tab.finger_up()
   expect tab.is_visible("Skip") and not tab.is_visible("Throw 1")
-}
-
-// Presses whatever is at this point of the window, with a finger if the window is a phone's.
-fn press_window(tab: BrowserTab, x: F64, y: F64, is_phone: Bool) {
-  if is_phone { return tap_window(tab, x, y) }
-  tab.point_at(css("main"), x, y)
-  tab.pointer_down()
-  tab.pointer_up()
 }
 
 test "a double press on Skip, or one that's just too late, presses nothing else" {

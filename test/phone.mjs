@@ -1,0 +1,105 @@
+// Plays the built page in Chromium with fingers, in real time, as on a phone.
+import { after } from "node:test";
+import { setTimeout as sleep } from "node:timers/promises";
+import { launch } from "./chromium.mjs";
+
+const chromium = await launch(process.env.SITE, "");
+after(() => chromium.close());
+
+// A target is a control's name, or else a selector.
+const find = (target) => `([...document.querySelectorAll("button, input")].find(
+  (control) => (control.ariaLabel ?? control.textContent) === ${JSON.stringify(target)},
+) ?? document.querySelector(${JSON.stringify(target)}))`;
+
+// Opens a courtyard with nothing saved. `prelude` is a script that runs before the page's own.
+export async function openPhone(yard, width, height, prelude = "") {
+  const tab = await chromium.open("/icon.svg");
+  const screen = { width, height, deviceScaleFactor: 1, mobile: true };
+  await tab.send("Emulation.setDeviceMetricsOverride", screen);
+  await tab.send("Emulation.setTouchEmulationEnabled", { enabled: true, maxTouchPoints: 5 });
+  await tab.send("Page.addScriptToEvaluateOnNewDocument", { source: prelude });
+  const origin = await tab.run("location.origin");
+  await tab.send("Storage.clearDataForOrigin", { origin, storageTypes: "all" });
+
+  const phone = {
+    run: tab.run,
+    close: tab.close,
+    screenshot: tab.screenshot,
+    slow: (rate) => tab.send("Emulation.setCPUThrottlingRate", { rate }),
+
+    async visit(yard) {
+      await tab.send("Page.navigate", { url: `${origin}/?yard=${yard}` });
+      await phone.until(`document.querySelector(".yard")`);
+    },
+
+    async until(condition) {
+      for (let tries = 0; tries < 1200; tries++) {
+        if (await tab.run(`Boolean(${condition})`)) return phone.settle();
+        await sleep(50);
+      }
+      throw new Error(`This never came true: ${condition}`);
+    },
+
+    // Waits until what has happened so far is on the screen.
+    settle: () =>
+      tab.run("new Promise((done) => requestAnimationFrame(() => requestAnimationFrame(done)))"),
+
+    texts: (selector) =>
+      tab.run(`[...document.querySelectorAll("${selector}")].map((found) => found.textContent)`),
+
+    // Where something is on the screen, however the page is zoomed.
+    box: (target) =>
+      tab.run(`{
+        const { x, y, width, height } = ${find(target)}.getBoundingClientRect();
+        const { offsetLeft, offsetTop, scale } = visualViewport;
+        const [left, top] = [(x - offsetLeft) * scale, (y - offsetTop) * scale];
+        ({ x: left, y: top, width: width * scale, height: height * scale });
+      }`),
+
+    async middle(target) {
+      const { x, y, width, height } = await phone.box(target);
+      return { x: x + width / 2, y: y + height / 2 };
+    },
+
+    async scrollTo(y) {
+      await tab.run(`scrollTo(0, ${y})`);
+      await phone.settle();
+    },
+
+    async aim(turn, power) {
+      for (const [name, value] of [["Direction", turn], ["Power", power]]) {
+        await tab.run(`${find(name)}.value = ${value};
+          ${find(name)}.dispatchEvent(new Event("input", { bubbles: true }))`);
+      }
+    },
+
+    // Presses a button without a finger, and so without scrolling to it.
+    async click(name) {
+      await tab.run(`${find(name)}.click()`);
+      await phone.settle();
+    },
+
+    // `type` is "touchStart", "touchMove" or "touchEnd", and `at` is the time in milliseconds.
+    touch(type, fingers, at = Date.now()) {
+      const touchPoints = fingers.map((finger, id) => ({ id, ...finger }));
+      return tab.send("Input.dispatchTouchEvent", { type, touchPoints, timestamp: at / 1000 });
+    },
+
+    // Taps these points 200 ms apart. Each tap is stamped with the time when it was due, so the
+    // page gets the same taps however late it takes them.
+    async tap(...points) {
+      const start = Date.now();
+      for (const [i, point] of points.entries()) {
+        for (const [type, fingers, delay] of [["touchStart", [point], 0], ["touchEnd", [], 40]]) {
+          const due = start + 200 * i + delay;
+          await sleep(Math.max(0, due - Date.now()));
+          await phone.touch(type, fingers, due);
+        }
+      }
+      await phone.settle();
+    },
+  };
+
+  await phone.visit(yard);
+  return phone;
+}
