@@ -66,6 +66,13 @@ export async function openPhone(yard, width, height, prelude = "") {
       await phone.settle();
     },
 
+    // Scrolls something as near as it will go to this far from the top of the window.
+    async bringTo(target, y) {
+      await tab.run(`${find(target)}.style.scrollMarginTop = "${y}px";
+        ${find(target)}.scrollIntoView()`);
+      await phone.settle();
+    },
+
     async aim(turn, power) {
       for (const [name, value] of [["Direction", turn], ["Power", power]]) {
         await tab.run(`${find(name)}.value = ${value};
@@ -85,18 +92,27 @@ export async function openPhone(yard, width, height, prelude = "") {
       return tab.send("Input.dispatchTouchEvent", { type, touchPoints, timestamp: at / 1000 });
     },
 
-    // Taps these points 200 ms apart. Each tap is stamped with the time when it was due, so the
-    // page gets the same taps however late it takes them.
-    async tap(...points) {
-      const start = Date.now();
-      for (const [i, point] of points.entries()) {
-        for (const [type, fingers, delay] of [["touchStart", [point], 0], ["touchEnd", [], 40]]) {
-          const due = start + 200 * i + delay;
-          await sleep(Math.max(0, due - Date.now()));
-          await phone.touch(type, fingers, due);
+    // A press with a "finger" or the "mouse". The page is told that it began at the time `at`.
+    async press(pointer, point, at) {
+      if (pointer === "finger") {
+        await phone.touch("touchStart", [point], at);
+        await phone.touch("touchEnd", [], at + 40);
+      } else {
+        for (const [type, delay] of [["mousePressed", 0], ["mouseReleased", 40]]) {
+          const event = { type, ...point, button: "left", clickCount: 1 };
+          await tab.send("Input.dispatchMouseEvent", { ...event, timestamp: (at + delay) / 1000 });
         }
       }
       await phone.settle();
+    },
+
+    // Taps these points 200 ms apart, however late the page takes each one.
+    async tap(...points) {
+      const start = Date.now();
+      for (const [i, point] of points.entries()) {
+        await sleep(Math.max(0, start + 200 * i - Date.now()));
+        await phone.press("finger", point, start + 200 * i);
+      }
     },
   };
 
