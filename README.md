@@ -42,12 +42,22 @@ The rules that the brief doesn't give:
 - The welcome and Next courtyard hide no railing. On a small screen, the welcome pushes the
   courtyard down a little until play begins.
 - Leaving a courtyard calls off any drag, of the arrow or of a slider.
-- The second half of a double click or tap doesn't throw, if the first was on something else.
 - Notes that fall while the browser is starting its sound are dropped, except that the latest is
   played if it's less than a second late.
 - If the browser refuses to start sound, or has none, the page says so and plays on. Each press that
   would make a sound tries again, and the message goes once sound starts. Play on hides it until the
   next refusal. A browser that only keeps the page waiting hasn't refused.
+
+### Fingers and the mouse
+
+The second half of a double tap or click never presses something that wasn't under the first.
+- A second half is a press that begins within half a second of the first's lifting, and within 30 px
+  of it on the screen. That goes by when you pressed, however long the page takes to answer.
+- It counts if it's on the control that the first pressed, so quick presses on one button all count.
+  In the courtyard it counts only if that hasn't moved. Anywhere else it does nothing, even on the
+  edge of a neighboring button that was there all along.
+- A press that did nothing for this reason doesn't start the half second again. A swipe is neither
+  half, and nor is a key.
 
 ### Skipping the wait
 
@@ -85,7 +95,7 @@ result is showing, with a blue ball. The best entry's path lies on the ground as
   oldest that's neither best nor pinned goes.
 - Choosing makes no sound, and calls off any drag of the arrow. A replay leaves your aim and its
   result as they are. Neither counts as a throw or as help, or reorders the notebook. Both bring the
-  courtyard into view, and a double tap on either doesn't press what scrolls under the finger.
+  courtyard into view.
 - Throw, Listen, Show me, Replay, choosing and leaving each cut a replay short. Choosing and Replay
   cut Listen and Show me short. While your own ball is in the air they do nothing, though pins can
   still be changed.

@@ -20,9 +20,6 @@ aside { grid-area: 2 / 2 / 4; display: grid; grid-template-rows: auto auto 1fr; 
   main { --spare-height: 14.5rem; grid-template-rows: auto auto minmax(0, 24rem); height: 100dvh }
   aside { height: min(100%, 52rem); contain: size }
   main > :global(.notebook) { height: 100% }
-
-  /* The page doesn't scroll, so nothing can slip under a press. */
-  main > :global(.shield) { display: none }
 }
 
 @media (width < 52rem) {

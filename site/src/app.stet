@@ -2,6 +2,8 @@ import icons { Icon }
 import widgets/toasts { ToastList }
 import widgets/tooltips { Tooltips }
 import ./controls { Controls }
+import ./display { BrowserDisplay, Display }
+import ./double_press { TimeStamps, Timing }
 import ./dragging
 import ./entries { Entries }
 import ./game
@@ -16,7 +18,7 @@ import ./speaker { Speaker, Synthesizer }
 import ./stage { Stage }
 import ./verdict { Verdict }
 
-with Speaker = Synthesizer {}
+with Speaker = Synthesizer {}, Display = BrowserDisplay {}, Timing = TimeStamps {}
 
 // No handler can start something playing without going through a function that wakes the speaker.
 claim never uses Round.throw except [game.throw]
@@ -45,7 +47,6 @@ view Page() {
   <main
     class="dark"
     on.keydown={if event.key == "Escape" { dragging.cancel() } else { keys.press(event) }}
-    on.pointerdown={dragging.notice_press(event)}
   >
     <header>
       <h1>"A Tune off the Railings"</h1>
@@ -70,7 +71,6 @@ view Page() {
     <Entries/>
     if @shows_songbook { <Songbook on.close={@shows_songbook = false}/> }
     if @shows_help { <Help on.close={@shows_help = false}/> }
-    <dragging.Shield/>
     <ToastList/>
     <Tooltips/>
   </main>

@@ -1,7 +1,7 @@
 import test_tabs { css, open_blank_tab, open_tab, wait }
-import ./player { Earpiece, heard, throw_at }
+import ./player { Earpiece, TestClock, heard, throw_at }
 
-with test_tabs, Speaker = Earpiece {}
+with test_tabs, Speaker = Earpiece {}, Timing = TestClock {}
 
 test "the first courtyard shows its railings from back to front, and its gale" {
   tab = open_tab("/")

@@ -1,8 +1,9 @@
 import test_tabs { css, open_tab, wait }
-import ./player { Earpiece, aim_at, is_ball_home, shown_aim }
+import ./display { Display }
+import ./player { Earpiece, NoLayout, aim_at, is_ball_home, shown_aim }
 import ./speaker { Speaker }
 
-with test_tabs, Speaker = Earpiece {}
+with test_tabs, Speaker = Earpiece {}, Display = NoLayout {}
 
 test "the sliders and their buttons set the aim, and stop at its limits" {
   tab = open_tab("/")

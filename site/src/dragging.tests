@@ -1,8 +1,9 @@
 import test_tabs { BrowserTab, css, open_tab, wait }
-import ./player { Earpiece, aim_at, heard, shown_aim }
+import ./double_press { Timing }
+import ./player { Earpiece, TestClock, aim_at, heard, shown_aim }
 import ./speaker { Speaker }
 
-with test_tabs, Speaker = Earpiece {}
+with test_tabs, Speaker = Earpiece {}, Timing = TestClock {}
 
 const yard = css(".yard")
 

@@ -1,7 +1,6 @@
 // The panel that lists this courtyard's notebook.
 import icons { Icon }
 import ./controls { direction }
-import ./dragging
 import ./game
 import ./round { Attempt }
 
@@ -40,10 +39,7 @@ view Entry(entry: Attempt) {
       aria-label="{@name}: {@notes}, {entry.score.percent}%{if @is_best { ", best" } else { "" }}"
       aria-current={@is_chosen}
       aria-disabled={game.is_throwing}
-      on.click={
-        game.choose(entry.aimed)
-        dragging.shield(event)
-      }
+      on.click={game.choose(entry.aimed)}
     >
       <span class="aimed"><b>{direction(entry.aimed)}</b>" at "<b>"{entry.aimed.power}"</b></span>
       <b class="share">"{entry.score.percent}%"</b>

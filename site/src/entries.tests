@@ -1,11 +1,12 @@
 import test_tabs { BrowserTab, css, wait }
+import ./display { Display }
 import ./player {
-  Earpiece, aim_at, best_noted, noted_aims, noted_scores, open_courtyard, pinned, shown_aim,
-  throw_at, throw_near_miss, throw_win,
+  Earpiece, NoLayout, aim_at, best_noted, noted_aims, noted_scores, open_courtyard, pinned,
+  shown_aim, throw_at, throw_near_miss, throw_win,
 }
 import ./speaker { Speaker }
 
-with test_tabs, Speaker = Earpiece {}
+with test_tabs, Speaker = Earpiece {}, Display = NoLayout {}
 
 fn says_its_purpose(tab: BrowserTab) -> Bool {
   tab.has_text(css(".notebook"), "go back to a near miss")

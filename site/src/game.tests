@@ -1,7 +1,8 @@
 import test_tabs { css, open_tab, wait }
-import ./player { Earpiece, aim_at, heard, is_ball_home, throw_at }
+import ./display { Display }
+import ./player { Earpiece, NoLayout, aim_at, heard, is_ball_home, throw_at }
 
-with test_tabs, Speaker = Earpiece {}
+with test_tabs, Speaker = Earpiece {}, Display = NoLayout {}
 
 test "Listen plays the phrase in its rhythm, and lights each note and its railing" {
   tab = open_tab("/")

@@ -1,13 +1,14 @@
 // Choosing an entry from the notebook, and replaying a throw.
 import test_tabs { BrowserTab, css, wait }
+import ./display { Display }
 import ./notes { Note }
 import ./player {
-  Earpiece, aim_at, best_by_title, entry, heard, is_ball_home, noted_scores, open_courtyard, origin,
-  shown_aim, shown_result, throw_at, throw_near_miss, throw_win,
+  Earpiece, NoLayout, aim_at, best_by_title, entry, heard, is_ball_home, noted_scores,
+  open_courtyard, origin, shown_aim, shown_result, throw_at, throw_near_miss, throw_win,
 }
 import ./speaker { Speaker }
 
-with test_tabs, Speaker = Earpiece {}
+with test_tabs, Speaker = Earpiece {}, Display = NoLayout {}
 
 fn chosen(tab: BrowserTab) -> List<Text> { tab.texts(css(`.chosen [aria-current="true"] .aimed`)) }
 

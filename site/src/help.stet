@@ -2,7 +2,6 @@
 import icons { Icon }
 import widgets/dialog { Dialog }
 import widgets/shortcuts
-import ./dragging
 import ./game
 import ./keys
 
@@ -20,12 +19,7 @@ pub view Welcome() {
 }
 
 pub view Help(on.close) {
-  <Dialog
-    class="help"
-    aria-label="How to play"
-    on.close={on.close()}
-    on.pointerdown={dragging.notice_press(event)}
-  >
+  <Dialog class="help" aria-label="How to play" on.close={on.close()}>
     <header>
       <h2>"How to play"</h2>
       <button class="icon ghost" aria-label="Close" on.click={on.close()}>

@@ -1,8 +1,9 @@
 import test_tabs { BrowserTab, css, open_tab, wait }
-import ./player { Earpiece, heard, shown_aim }
+import ./double_press { Timing }
+import ./player { Earpiece, TestClock, heard, shown_aim }
 import ./speaker { Speaker }
 
-with test_tabs, Speaker = Earpiece {}
+with test_tabs, Speaker = Earpiece {}, Timing = TestClock {}
 
 test "a tune can be heard and played with the keyboard alone" {
   set_time_limit(120s)

@@ -1,8 +1,9 @@
 import test_tabs { css, open_tab, wait }
-import ./player { Earpiece, heard, is_ball_home, throw_at }
+import ./display { Display }
+import ./player { Earpiece, NoLayout, heard, is_ball_home, throw_at }
 import ./speaker { Speaker }
 
-with test_tabs, Speaker = Earpiece {}
+with test_tabs, Speaker = Earpiece {}, Display = NoLayout {}
 
 test "each hint chalks one more leg, and the chalk is the path of a throw that wins" {
   tab = open_tab("/")

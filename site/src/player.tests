@@ -1,5 +1,8 @@
 // Steps that the page tests share.
+import browser
 import test_tabs { BrowserTab, css, open_blank_tab, open_tab, wait }
+import ./display { Display, Spot }
+import ./double_press { Timing }
 import ./flight { Force }
 import ./notes { Note }
 import ./speaker { Speaker }
@@ -10,6 +13,20 @@ pub data Earpiece {}
 pub Earpiece is Speaker {
   fn wake(self) {}
   fn clang(self, _note: Note, _force: Force, _pan: F64, _delay: Duration) {}
+}
+
+// For tests that have no use for layout. No press has a place, so none is half of a double press.
+pub data NoLayout {}
+
+pub NoLayout is Display {
+  fn spot_of(self, _press: browser.PointerEvent) -> Spot? { none }
+}
+
+// For the other tests, in which a press is made just when the page hears it.
+pub data TestClock {}
+
+pub TestClock is Timing {
+  fn time_of(self, _event: Event) -> F64 { F64(Clock.now().ms()) }
 }
 
 pub fn heard() -> List<Note> {

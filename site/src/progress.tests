@@ -1,9 +1,10 @@
 import random
 import test_tabs { BrowserTab, css, open_blank_tab, open_tab, wait }
-import ./player { Earpiece, aim_at, best_by_title, bests, throw_at }
+import ./display { Display }
+import ./player { Earpiece, NoLayout, aim_at, best_by_title, bests, throw_at }
 import ./speaker { Speaker }
 
-with test_tabs, Speaker = Earpiece {}
+with test_tabs, Speaker = Earpiece {}, Display = NoLayout {}
 
 // This plays courtyard 1's tune.
 fn win(tab: BrowserTab) { throw_at(tab, 57, 64) }

@@ -1,13 +1,14 @@
 // How the notebook and Skip share the screen with the courtyard, Throw and the result.
 import test_tabs { BoundingBox, BrowserTab, css, open_blank_tab, wait }
+import ./double_press { Timing }
 import ./player {
-  Earpiece, aim_at, best_by_title, entry, heard, open_courtyard, open_touch_screen, pinned,
-  press_window, shown_aim, tap_window, throw_at,
+  Earpiece, TestClock, aim_at, best_by_title, entry, heard, open_courtyard, open_touch_screen,
+  pinned, press_window, shown_aim, tap_window, throw_at,
 }
 import ./speaker { Speaker }
 import ./levels
 
-with test_tabs, Speaker = Earpiece {}
+with test_tabs, Speaker = Earpiece {}, Timing = TestClock {}
 
 // In courtyard 4 the last of these is the best, and the one before it plays more than fit on a
 // line.

@@ -1,11 +1,12 @@
 import test_tabs { BrowserTab, open_blank_tab, open_tab, wait }
+import ./display { Display }
 import ./player {
-  Earpiece, aim_at, best_by_title, best_noted, bests, noted_aims, noted_scores, pinned, throw_at,
-  throw_near_miss, throw_win,
+  Earpiece, NoLayout, aim_at, best_by_title, best_noted, bests, noted_aims, noted_scores, pinned,
+  throw_at, throw_near_miss, throw_win,
 }
 import ./speaker { Speaker }
 
-with test_tabs, Speaker = Earpiece {}
+with test_tabs, Speaker = Earpiece {}, Display = NoLayout {}
 
 const near_miss = `{"turn":50,"power":64}`
 const starred = `{"bests":[{"number":1,"percent":100,"has_star":true}]}`

@@ -1,18 +1,18 @@
 // The button that ends the wait for the player's ball.
 import browser
 import icons { Icon }
-import ./dragging { double_press_ms }
+import ./double_press
 import ./game
 
-// Skip's place outlasts it for a moment. Otherwise the second half of a double press, or a press
-// that came just too late, would fall on the courtyard and throw.
+// Skip's place outlasts it for a moment. Otherwise a press that came just too late would fall on
+// the courtyard and throw.
 pub view Skip() {
   var keeps_place = false
 
   task linger {
     restart on game.is_throwing
 
-    if not game.is_throwing { await sleep(Duration.from_ms(double_press_ms)) }
+    if not game.is_throwing { await sleep(Duration.from_ms(double_press.longest_gap_ms)) }
     @keeps_place = game.is_throwing
   }
 

@@ -1,12 +1,13 @@
 // Skipping the wait for the player's ball.
 import test_tabs { BrowserTab, css, role, wait }
+import ./display { Display }
 import ./player {
-  Earpiece, aim_at, best_by_title, entry, heard, is_ball_home, noted_aims, noted_scores,
+  Earpiece, NoLayout, aim_at, best_by_title, entry, heard, is_ball_home, noted_aims, noted_scores,
   open_courtyard, origin, shown_aim, shown_result, throw_at,
 }
 import ./speaker { Speaker }
 
-with test_tabs, Speaker = Earpiece {}
+with test_tabs, Speaker = Earpiece {}, Display = NoLayout {}
 
 fn launch(tab: BrowserTab, turn: Int, power: Int) {
   aim_at(tab, turn, power)

@@ -2,7 +2,6 @@
 import icons { Icon }
 import widgets/dialog { Dialog }
 import ./best_score { BestScore }
-import ./dragging
 import ./game
 import ./levels { Number }
 import ./tunes { Tune }
@@ -17,12 +16,7 @@ pub view Songbook(on.close) {
     choose(levels.last_number - Random.below(levels.last_number - tunes.songbook.size))
   }
 
-  <Dialog
-    class="songbook"
-    aria-label="The songbook"
-    on.close={on.close()}
-    on.pointerdown={dragging.notice_press(event)}
-  >
+  <Dialog class="songbook" aria-label="The songbook" on.close={on.close()}>
     <header>
       <h2>"The songbook"</h2>
       <button class="icon ghost" aria-label="Close" on.click={on.close()}>

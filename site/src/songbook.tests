@@ -1,8 +1,9 @@
 import test_tabs { BrowserTab, css, open_tab, wait }
-import ./player { Earpiece, aim_at, bests, heard, shown_aim, throw_at }
+import ./display { Display }
+import ./player { Earpiece, NoLayout, aim_at, bests, heard, shown_aim, throw_at }
 import ./speaker { Speaker }
 
-with test_tabs, Speaker = Earpiece {}
+with test_tabs, Speaker = Earpiece {}, Display = NoLayout {}
 
 fn heading(tab: BrowserTab) -> Text { tab.texts(css(".phrase .eyebrow, .phrase h2")).join(": ") }
 

@@ -1,8 +1,9 @@
 import test_tabs { BrowserTab, css, open_blank_tab, open_tab }
-import ./player { Earpiece, throw_at }
+import ./double_press { Timing }
+import ./player { Earpiece, TestClock, throw_at }
 import ./speaker { Speaker }
 
-with test_tabs, Speaker = Earpiece {}
+with test_tabs, Speaker = Earpiece {}, Timing = TestClock {}
 
 fn is_above_the_railings(tab: BrowserTab, target: Str) -> Bool {
   cover = tab.bounding_box(target)

@@ -1,6 +1,5 @@
 // The panel that lines the last throw, or one from the notebook, up against the phrase.
 import icons { Icon }
-import ./dragging
 import ./game
 import ./notes { Note }
 import ./round { Attempt }
@@ -32,13 +31,7 @@ pub view Verdict() {
       }
     </div>
     if game.outcome is some(attempt) {
-      <button
-        class="small replay"
-        on.click={
-          game.replay()
-          dragging.shield(event)
-        }
-      >
+      <button class="small replay" on.click={game.replay()}>
         <Icon name={icons.rotate_ccw}/>"Replay"
       </button>
       <LineUp columns={attempt.score.columns}/>

@@ -1,8 +1,9 @@
 import test_tabs { BrowserTab, css, open_tab, wait }
-import ./player { Earpiece, throw_at }
+import ./display { Display }
+import ./player { Earpiece, NoLayout, throw_at }
 import ./speaker { Speaker }
 
-with test_tabs, Speaker = Earpiece {}
+with test_tabs, Speaker = Earpiece {}, Display = NoLayout {}
 
 // The tune, the notes that were struck, their marks, and the summary.
 fn rows(tab: BrowserTab) -> List<Text> {
