@@ -106,6 +106,16 @@ export async function openPhone(yard, width, height, prelude = "") {
       await phone.settle();
     },
 
+    // Puts two fingers 40 px apart around this point, spreads them, and lifts them.
+    async pinch({ x, y }, spread) {
+      const fingers = (gap) => [{ x: x - gap / 2, y }, { x: x + gap / 2, y }];
+      await phone.touch("touchStart", fingers(40).slice(0, 1));
+      await phone.touch("touchStart", fingers(40));
+      for (let gap = 50; gap <= spread; gap += 10) await phone.touch("touchMove", fingers(gap));
+      await phone.touch("touchEnd", []);
+      await phone.settle();
+    },
+
     // Taps these points 200 ms apart, however late the page takes each one.
     async tap(...points) {
       const start = Date.now();

@@ -1,6 +1,6 @@
 import test_tabs { BrowserTab, css, open_tab, wait }
 import ./double_press { Timing }
-import ./player { Earpiece, TestClock, aim_at, heard, shown_aim }
+import ./player { Earpiece, TestClock, aim_at, heard, open_touch_screen, shown_aim }
 import ./speaker { Speaker }
 
 with test_tabs, Speaker = Earpiece {}, Timing = TestClock {}
@@ -97,16 +97,26 @@ test "a quick press in the courtyard counts, if it's far from the last one" {
   expect has_thrown(tab)
 }
 
-test "a second finger does nothing, and an interrupted touch doesn't throw" {
+test "an interrupted touch doesn't throw" {
   tab = open_tab("/")
   tab.finger_down(yard, 550.0, 20.0)
-  tab.finger_down(yard, 20.0, 200.0, finger: 2)
-  tab.finger_up(finger: 2)
   expect shown_aim(tab) == ["straight", "100"]
   tab.cancel_touch()
   expect shown_aim(tab) == ["straight", "50"] and not has_thrown(tab)
   tab.tap(yard)
   expect has_thrown(tab)
+}
+
+test "a second finger calls a drag off, whichever is lifted first" {
+  tab = open_touch_screen(1, 390, 844)
+  aim_at(tab, 26, 8)
+  tab.finger_down(yard, 700.0, 400.0)
+  tab.finger_move(yard, 550.0, 200.0)
+  expect shown_aim(tab) == ["straight", "100"]
+  tab.finger_down(yard, 200.0, 400.0, finger: 2)
+  expect shown_aim(tab) == ["13.0° right", "8"]
+  for finger in each([1, 2], [2, 1]) { tab.finger_up(finger: finger) }
+  expect shown_aim(tab) == ["13.0° right", "8"] and not has_thrown(tab)
 }
 
 test "going Back calls a drag off" {
