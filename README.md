@@ -59,6 +59,12 @@ The second half of a double tap or click never presses something that wasn't und
 - A press that did nothing for this reason doesn't start the half second again. A swipe is neither
   half, and nor is a key.
 
+A pinch never throws a ball, or leaves your aim changed.
+- Two fingers zoom the courtyard, as they do the rest of the page. One finger aims and throws, zoomed
+  in or not.
+- A second finger anywhere on the page calls off a drag, of the arrow or of a slider. Your aim goes
+  back to what it was, and neither finger does anything more until both have lifted.
+
 ### Skipping the wait
 
 While your own ball is in the air, **Skip** shows in the courtyard's top left corner, and **S** does

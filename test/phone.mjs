@@ -47,13 +47,11 @@ export async function openPhone(yard, width, height, prelude = "") {
     texts: (selector) =>
       tab.run(`[...document.querySelectorAll("${selector}")].map((found) => found.textContent)`),
 
-    // Where something is on the screen, however the page is zoomed.
+    // Like a touch's position, this is in the page's pixels, from the corner of what's in view.
     box: (target) =>
       tab.run(`{
         const { x, y, width, height } = ${find(target)}.getBoundingClientRect();
-        const { offsetLeft, offsetTop, scale } = visualViewport;
-        const [left, top] = [(x - offsetLeft) * scale, (y - offsetTop) * scale];
-        ({ x: left, y: top, width: width * scale, height: height * scale });
+        ({ x: x - visualViewport.offsetLeft, y: y - visualViewport.offsetTop, width, height });
       }`),
 
     async middle(target) {
@@ -108,10 +106,14 @@ export async function openPhone(yard, width, height, prelude = "") {
 
     // Puts two fingers 40 px apart around this point, spreads them, and lifts them.
     async pinch({ x, y }, spread) {
-      const fingers = (gap) => [{ x: x - gap / 2, y }, { x: x + gap / 2, y }];
+      const fingers = (gap, zoom = 1) =>
+        [x - gap / 2, x + gap / 2].map((across) => ({ x: across / zoom, y: y / zoom }));
       await phone.touch("touchStart", fingers(40).slice(0, 1));
       await phone.touch("touchStart", fingers(40));
-      for (let gap = 50; gap <= spread; gap += 10) await phone.touch("touchMove", fingers(gap));
+      for (let gap = 50; gap <= spread; gap += 10) {
+        await phone.touch("touchMove", fingers(gap, await tab.run("visualViewport.scale")));
+        await phone.settle();
+      }
       await phone.touch("touchEnd", []);
       await phone.settle();
     },

@@ -1,10 +1,14 @@
 // The panel for aiming and throwing.
 import icons { Icon }
 import ./aim { Aim, widest_turn }
+import ./dragging
 import ./game
 import ./weather { Vane }
 
 pub view Controls() {
+  // Leaving a courtyard or pinching makes new sliders, which lets go of one that's held.
+  live grip = (game.level.number, dragging.pinches)
+
   <section class="panel" aria-label="Your aim">
     <Vane gale={game.yard.gale}/>
     <div class="dial">
@@ -12,9 +16,8 @@ pub view Controls() {
       <button class="icon ghost" aria-label="Aim left" on.click={game.nudge(turn: -1)}>
         <Icon name={icons.chevron_left}/>
       </button>
-      // Each courtyard has new sliders, so that leaving one lets go of a slider that's held.
       <input
-        key={game.level.number}
+        key={@grip}
         id="direction"
         type="range"
         aria-label="Direction"
@@ -35,7 +38,7 @@ pub view Controls() {
         <Icon name={icons.minus}/>
       </button>
       <input
-        key={game.level.number}
+        key={@grip}
         id="power"
         type="range"
         aria-label="Power"

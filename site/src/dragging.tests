@@ -135,7 +135,7 @@ test "wherever two fingers land, and however they move and lift, they neither th
     stays = second % 2
     (target, y) = fingers[stays]
     if (first + second) % 3 == 0 {
-      tab.finger_move(fingers[1].0, 260.0, fingers[1].1, finger: 2)
+      tab.finger_move(fingers[1].0, 170.0, fingers[1].1, finger: 2)
     }
 
     tab.finger_up(finger: 2 - stays)

@@ -18,7 +18,7 @@
   margin-bottom: calc(-1 * var(--above-railings));
 }
 
-.yard { position: absolute; inset: 0; width: 100%; cursor: crosshair; touch-action: none; will-change: transform }
+.yard { position: absolute; inset: 0; width: 100%; cursor: crosshair; touch-action: pinch-zoom; will-change: transform }
 
 .next {
   position: absolute;
