@@ -1,4 +1,5 @@
 // The courtyard and Throw stay where they are as a ball leaves and lands.
+import random
 import test_tabs { BoundingBox, BrowserTab, css, wait }
 import ./double_press { Timing }
 import ./player { Earpiece, TestClock, aim_at, open_touch_screen, throw_at }
@@ -8,7 +9,7 @@ with test_tabs, Speaker = Earpiece {}, Timing = TestClock {}
 
 fn places(tab: BrowserTab) -> List<BoundingBox> { tab.bounding_boxes(css(".yard, #throw")) }
 
-fn scroll(tab: BrowserTab, distance: F64) { tab.scroll_by(css(".verdict .summary"), 0.0, distance) }
+fn scroll(tab: BrowserTab, distance: F64) { tab.scroll_by(css("main"), 0.0, distance) }
 
 test "at the foot of the page, nothing moves for a shorter result or a longer one" {
   set_time_limit(120s)
@@ -29,4 +30,34 @@ test "at the foot of the page, nothing moves for a shorter result or a longer on
     expect tab.count(css(".struck .disc:not(.gap)")) == notes and places(tab) == before
     if notes == 1 { expect tab.texts(css(".percent")) == ["25%"] }
   }
+}
+
+// In courtyard 4, these play from 13 notes down to none. There are enough to overfill the notebook.
+const aims = [
+  (0, 50), (-17, 34), (7, 47), (0, 1), (-170, 100), (50, 50), (20, 64), (-57, 64), (97, 84),
+  (170, 1), (-17, 34), (170, 2),
+]
+
+test "however the page is scrolled, no throw moves anything as it leaves or lands" {
+  set_time_limit(120s)
+  (width, height) = each((320, 640), (667, 375), (900, 500), (600, 1080))
+  tab = open_touch_screen(4, width, height)
+  tab.click("Hear the tune")
+  var rng = random.new(width)
+  for (turn, power) in aims {
+    aim_at(tab, turn, power)
+    for key in ["t", "s"] {
+      scroll(tab, 2000.0)
+      if rng.below(2) == 0 { scroll(tab, -F64(1 + rng.below(400))) }
+      before = places(tab)
+      if key == "s" and rng.below(4) == 0 { wait(9s) } else { tab.press(key) }
+      expect tab.is_visible("Skip") == (key == "t") and places(tab) == before
+    }
+  }
+
+  // Any room that was kept for this is given back, once it's out of view.
+  scroll(tab, -2000.0)
+  scroll(tab, 2000.0)
+  page = tab.bounding_box(css("main"))
+  expect page.y + page.height > F64(height) - 1.0
 }
