@@ -65,6 +65,12 @@ A pinch never throws a ball, or leaves your aim changed.
 - A second finger anywhere on the page calls off a drag, of the arrow or of a slider. Your aim goes
   back to what it was, and neither finger does anything more until both have lifted.
 
+Neither the courtyard nor Throw moves as your ball leaves or lands, however far you've scrolled.
+- The one exception is that the welcome gives its room back when play begins.
+- If a throw makes the page too short for where you've scrolled, blank room stays at its foot until
+  you scroll up.
+- So T and S never scroll the page. The other keys still bring the courtyard into view.
+
 ### Skipping the wait
 
 While your own ball is in the air, **Skip** shows in the courtyard's top left corner, and **S** does

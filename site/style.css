@@ -30,6 +30,11 @@
   --muted-foreground: var(--dim);
 }
 
+/* In a window where the page can scroll, a scroll bar that came with a long result would move it. */
+@media (width < 52rem) or (height < 44rem) {
+  :root:not(:has(:modal)) { overflow-y: scroll }
+}
+
 h1, h2 { margin: 0; font-family: var(--font-heading); font-weight: 600 }
 h2 { font-size: 1.35rem; line-height: 1.15 }
 [aria-disabled="true"] { opacity: 0.5; cursor: default }

@@ -1,5 +1,5 @@
 #!/usr/bin/env node
-// Plays the built page on a phone, for what a page test can't show: a slow processor, and zoom.
+// Plays the built page for what a page test can't show: a slow processor, zoom and scroll bars.
 import assert from "node:assert/strict";
 import { test } from "node:test";
 import { openPhone } from "./phone.mjs";
@@ -67,5 +67,19 @@ test("a pinch on the courtyard zooms, and then one finger aims and throws", asyn
   await phone.touch("touchEnd", []);
   await phone.until(`document.querySelector(".entry")`);
   assert.deepEqual(await phone.texts(".entry .aimed"), ["30.0° right at 64"]);
+  await phone.close();
+});
+
+test("a result that brings a scroll bar moves neither the courtyard nor Throw", async () => {
+  const phone = await openPhone(4, 900, 690);
+  await phone.becomeDesktop();
+  await phone.aim(7, 47);
+  await phone.click("Throw");
+  const scrolls = () => phone.run("document.documentElement.scrollHeight > innerHeight");
+  const before = [await phone.box(".yard"), await phone.box("Throw")];
+  const scrolled = await scrolls();
+  await phone.click("Skip");
+  assert.deepEqual([await phone.box(".yard"), await phone.box("Throw")], before);
+  assert.deepEqual([scrolled, await scrolls()], [false, true]);
   await phone.close();
 });

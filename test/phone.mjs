@@ -27,6 +27,12 @@ export async function openPhone(yard, width, height, prelude = "") {
     screenshot: tab.screenshot,
     slow: (rate) => tab.send("Emulation.setCPUThrottlingRate", { rate }),
 
+    // This gives the window a mouse, and scroll bars that take up room.
+    async becomeDesktop() {
+      await tab.send("Emulation.setTouchEmulationEnabled", { enabled: false });
+      await tab.resize(width, height);
+    },
+
     async visit(yard) {
       await tab.send("Page.navigate", { url: `${origin}/?yard=${yard}` });
       await phone.until(`document.querySelector(".yard")`);

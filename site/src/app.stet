@@ -13,6 +13,7 @@ import ./notebook { Notebook }
 import ./phrase { Phrase }
 import ./progress { Progress }
 import ./round { Round }
+import ./scrolling { Footing }
 import ./songbook { Songbook }
 import ./speaker { Speaker, Synthesizer }
 import ./stage { Stage }
@@ -71,6 +72,7 @@ view Page() {
     <Entries/>
     if @shows_songbook { <Songbook on.close={@shows_songbook = false}/> }
     if @shows_help { <Help on.close={@shows_help = false}/> }
+    <Footing/>
     <ToastList/>
     <Tooltips/>
   </main>

@@ -11,6 +11,7 @@ import ./notebook
 import ./notes { Note }
 import ./progress { Helped, Progress }
 import ./round { Round }
+import ./scrolling
 import ./shelf { Shelf }
 import ./speaker { Speaker }
 
@@ -98,6 +99,7 @@ pub fn throw() {
 
   // A tab that has been frozen may not have heard of help in another.
   @helped.read_again()
+  scrolling.hold_place()
   @visit.throw(@aimed, @is_unaided)
 }
 
@@ -251,6 +253,7 @@ fn advance(time: Duration, is_skip: Bool = false) {
   if was_playing is some(:throwing(thrown, _))
       and not @is_throwing
       and @visit.earned() is some(best) {
+    scrolling.hold_place()
     @saved.change(it => it.record(best))
     note_down(thrown)
   }

@@ -1,5 +1,6 @@
 // The keyboard's commands. The help lists them from here too.
 import widgets/shortcuts { Command, Listener }
+import ./controls { focus_throw }
 import ./game
 
 pub type Order = turn(Int) | power(Int) | throw | skip | listen | hint | best | replay
@@ -31,6 +32,9 @@ pub fn press(key: KeyEvent) {
     :best => if game.best_entry is some(best) { game.choose(best.aimed) }
     :replay => game.replay()
   }
+
+  // Nothing may scroll as a ball leaves or lands.
+  if order is :throw | :skip { return focus_throw() }
 
   // This lets Space and Enter throw next, without taking those keys from the other buttons.
   Window.focus("throw")

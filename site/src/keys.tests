@@ -33,15 +33,22 @@ test "aiming by keys in a small window doesn't scroll the courtyard away" {
   expect shows_courtyard(tab, 800)
 }
 
-test "every shortcut shows the whole courtyard, in a window of any shape" {
+test "every shortcut but Throw and Skip shows the whole courtyard, in a window of any shape" {
   set_time_limit(120s)
   (width, height) = each((360, 560), (683, 330), (960, 400))
   tab = open_tab("/")
   tab.resize(width, height)
+  tab.click("Hear the tune")
   for command in commands {
     tab.focus("Aim left")
+    before = tab.bounding_box("Throw")
     tab.press(command.keys)
-    expect shows_courtyard(tab, height) and tab.is_focused("Throw")
+    expect tab.is_focused("Throw")
+    if command.id is :throw | :skip {
+      expect tab.bounding_box("Throw") == before
+    } else {
+      expect shows_courtyard(tab, height)
+    }
   }
 }
 

@@ -1,6 +1,6 @@
 // The button that ends the wait for the player's ball.
-import browser
 import icons { Icon }
+import ./controls { focus_throw }
 import ./double_press
 import ./game
 
@@ -28,10 +28,4 @@ pub view Skip() {
       </div>
     </div>
   }
-}
-
-// On a phone, `Window.focus` would scroll to Throw, and so move the courtyard.
-fn focus_throw() {
-  throw = document.get_element_by_id("throw") else panic("there's always a Throw button")
-  throw.focus(prevent_scroll: true)
 }

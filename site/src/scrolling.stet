@@ -1,0 +1,28 @@
+// A browser scrolls back when a page gets too short for where it's scrolled to. A throw can shorten
+// the result and the notebook, so the page keeps blank room at its foot for as long as that's in
+// view.
+import browser
+
+// The page can be scrolled at least this far, however little is on it.
+var held_at = 0.0
+
+// Call this before a change that may shorten the page.
+pub fn hold_place() { @held_at = window.scroll_y }
+
+pub view Footing() {
+  <div class="footing" style.top="{@held_at}px"></div>
+}
+
+var window_width = window.inner_width
+
+task give_room_back {
+  window.on_scroll(_ => @held_at = min(@held_at, window.scroll_y))
+
+  // At another width, everything has moved anyway. The height changes with a phone's address bar.
+  window.on_resize(_ => {
+    if window.inner_width != @window_width { @held_at = 0.0 }
+    @window_width = window.inner_width
+  })
+
+  await until false
+}
