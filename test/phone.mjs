@@ -77,6 +77,12 @@ export async function openPhone(yard, width, height, prelude = "") {
       await phone.settle();
     },
 
+    // Scrolls only as far as it takes to show something.
+    async reveal(target) {
+      await tab.run(`${find(target)}.scrollIntoView({ block: "nearest" })`);
+      await phone.settle();
+    },
+
     async aim(turn, power) {
       for (const [name, value] of [["Direction", turn], ["Power", power]]) {
         await tab.run(`${find(name)}.value = ${value};
