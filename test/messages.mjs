@@ -7,6 +7,9 @@ import { setTimeout as sleep } from "node:timers/promises";
 import { openPhone } from "./phone.mjs";
 
 const noSound = "delete window.AudioContext;";
+const noRoom = `Storage.prototype.setItem = () => {
+  throw new DOMException("It's full.", "QuotaExceededError");
+};`;
 
 // Time stands still for the ball, so it stays in the air until it's skipped.
 const stillAir = `{
@@ -33,6 +36,21 @@ const lookout = `{
   };
 
   window.messages = () => [...document.querySelectorAll(".toast, #notices p")];
+
+  // Whether enough of the courtyard shows to hold Skip, clear of the courtyard's edge.
+  window.hasRoomForSkip = () => {
+    const [yard, { scale }] = [box(document.querySelector(".yard")), visualViewport];
+    const edge = 0.012 * yard.width;
+    return inView(yard).width > 96 / scale + edge && inView(yard).height > 52 / scale + edge;
+  };
+
+  // Scrolls and pans, as far as they'll go, to put this point of the page in the screen's corner.
+  window.lookAt = (x, y) => {
+    const mark = document.body.appendChild(document.createElement("div"));
+    Object.assign(mark.style, { position: "absolute", left: x + "px", top: y + "px" });
+    mark.scrollIntoView({ block: "start", inline: "start" });
+    mark.remove();
+  };
 
   window.faults = () => {
     const skip = document.querySelector(".skip");
@@ -94,3 +112,32 @@ test("the warning that sound couldn't start leaves Skip clear, and Play on hides
   await phone.until("messages().length === 0");
   await phone.close();
 });
+
+for (const [width, height] of [[320, 640], [568, 320], [667, 375], [844, 390], [1280, 800]]) {
+  test(`at ${width} by ${height}, Skip and each message show at any scroll and zoom`, async () => {
+    const phone = await openPhone(1, width, height, noSound + noRoom + stillAir + lookout);
+    await overPin(phone);
+    await phone.click("Throw");
+    const faults = new Set();
+    let views = 0;
+    for (const [zoom, lefts] of [[1, [0]], [1.3, [0, 0.2]], [3, [0, 0.3, 0.65]]]) {
+      await phone.zoom(zoom);
+      for (const left of lefts) {
+        // This brings back the messages that go by themselves.
+        await phone.click(pin(20));
+        await phone.until("messages().length === 3 && !messages()[1].getAnimations().length");
+        for (let top = 0; top < 500; top += zoom === 1 ? 20 : 70) {
+          await phone.run(`lookAt(${left * width}, ${top})`);
+          await phone.settle();
+          if (!(await phone.run("hasRoomForSkip()"))) continue;
+          views++;
+          for (const fault of await phone.run("faults()")) faults.add(`at zoom ${zoom}, ${fault}`);
+        }
+      }
+    }
+
+    assert.deepEqual([...faults], []);
+    assert.ok(views > 30, `only ${views} views were tried`);
+    await phone.close();
+  });
+}

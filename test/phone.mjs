@@ -26,6 +26,7 @@ export async function openPhone(yard, width, height, prelude = "") {
     close: tab.close,
     screenshot: tab.screenshot,
     slow: (rate) => tab.send("Emulation.setCPUThrottlingRate", { rate }),
+    zoom: (pageScaleFactor) => tab.send("Emulation.setPageScaleFactor", { pageScaleFactor }),
 
     // This gives the window a mouse, and scroll bars that take up room.
     async becomeDesktop() {
