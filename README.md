@@ -88,8 +88,12 @@ waiting would have given it, and you can throw again.
   nor one that comes just too late throws a ball.
 - If Skip has the keyboard's focus when it goes, for any reason, Throw gets it without scrolling.
 - Skip moves neither the courtyard nor Throw, and a long title leaves room for its score so that the
-  landing doesn't either. Skip hides no railing, unless the top of the courtyard is scrolled away,
-  when it slides down to stay in view.
+  landing doesn't either. Skip hides no railing, unless its corner of the courtyard is scrolled or
+  zoomed out of view. Then it slides to stay in view, at its usual size, so long as enough of the
+  courtyard shows to hold it.
+- No message covers any of Skip. Messages lie over the page's title, and move to the right of Skip's
+  place once that's scrolled away or the page is zoomed, unless Next courtyard is showing. The one
+  that says that your changes couldn't be saved is at the window's foot, always to Skip's right.
 
 ### The notebook
 
@@ -233,6 +237,11 @@ works by moving the throw on eight seconds in one step.
   throw number alone. Skip is never remembered as help.
 - Only tested: that Skip does take that step, that the score, star and entry are then saved just
   once, and that the aim stays put. The random sessions in progress.tests skip too.
+
+**A finger does only what it meant** (double_press.stet, dragging.stet, scrolling.stet,
+display.stet). The rules for double presses, pinches, keeping still and keeping Skip in view are only
+tested, with Chromium's emulated touches and not on a real phone. test/double_press.mjs,
+test/fingers.mjs and test/messages.mjs play the built page in real time, slowed and zoomed.
 
 test/picture.mjs reads screenshots, to check that each railing's foot stands out and that lines fade
 behind the bars.

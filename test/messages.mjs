@@ -113,6 +113,22 @@ test("the warning that sound couldn't start leaves Skip clear, and Play on hides
   await phone.close();
 });
 
+test("a message leaves the header's buttons and Next courtyard to be pressed", async () => {
+  const phone = await openPhone(1, 320, 640, noSound + stillAir + lookout);
+  await phone.aim(57, 64);
+  await phone.click("Throw");
+  await tapOn(phone, "Songbook");
+  await tapOn(phone, "Close");
+  await phone.bringTo(".yard", 0);
+  await tapOn(phone, "Skip");
+  await tapOn(phone, "Next courtyard");
+  assert.deepEqual(await phone.texts(".phrase h2, .toast > span"), [
+    "Kumbaya",
+    "Sound couldn’t start.",
+  ]);
+  await phone.close();
+});
+
 for (const [width, height] of [[320, 640], [568, 320], [667, 375], [844, 390], [1280, 800]]) {
   test(`at ${width} by ${height}, Skip and each message show at any scroll and zoom`, async () => {
     const phone = await openPhone(1, width, height, noSound + noRoom + stillAir + lookout);

@@ -47,6 +47,7 @@ view Page() {
 
   <main
     class="dark"
+    class.roaming={display.is_roaming}
     on.keydown={if event.key == "Escape" { dragging.cancel() } else { keys.press(event) }}
   >
     <header>

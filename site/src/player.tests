@@ -20,6 +20,7 @@ pub data NoLayout {}
 
 pub NoLayout is Display {
   fn spot_of(self, _press: browser.PointerEvent) -> Spot? { none }
+  fn follow_view(self) {}
 }
 
 // For the other tests, in which a press is made just when the page hears it.

@@ -1,6 +1,7 @@
 // The button that ends the wait for the player's ball.
 import icons { Icon }
 import ./controls { focus_throw }
+import ./display { Display }
 import ./double_press
 import ./game
 
@@ -16,8 +17,8 @@ pub view Skip() {
     @keeps_place = game.is_throwing
   }
 
-  if game.is_throwing or @keeps_place {
-    <div class="lane">
+  <div class="lane" on.mount={Display.follow_view()}>
+    if game.is_throwing or @keeps_place {
       // This gets the focus if Skip goes while it has it, and passes it on.
       <div class="place" tabindex="-1" on.focus={focus_throw()}>
         if game.is_throwing {
@@ -26,6 +27,6 @@ pub view Skip() {
           </button>
         }
       </div>
-    </div>
-  }
+    }
+  </div>
 }
