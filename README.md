@@ -56,14 +56,14 @@ The second half of a double tap or click never presses something that wasn't und
 - It counts if it's on the control that the first pressed, so quick presses on one button all count.
   In the courtyard it counts only if that hasn't moved. Anywhere else it does nothing, even on the
   edge of a neighboring button that was there all along.
-- A press that did nothing for this reason doesn't start the half second again. A swipe is neither
-  half, and nor is a key.
+- A press that did nothing for this reason doesn't start the half second again. Scrolling the
+  page is neither half, and nor is a key.
 
 A pinch never throws a ball, or leaves your aim changed.
 - Two fingers zoom the courtyard, as they do the rest of the page. One finger aims and throws, zoomed
   in or not.
 - A second finger anywhere on the page calls off a drag, of the arrow or of a slider. Your aim goes
-  back to what it was, and neither finger does anything more until both have lifted.
+  back to what it was, and neither finger can aim or throw until both have lifted.
 
 Neither the courtyard nor Throw moves as your ball leaves or lands, however far you've scrolled.
 - The one exception is that the welcome gives its room back when play begins.

@@ -1,5 +1,7 @@
 # Reviews
 
+Bugs 1 to 5 below have since been fixed, and a pinch now zooms.
+
 ## 2027-01-08, of cb45f5b
 
 I played the built page in Chromium with mouse, touch and key events, in windows from 320 by 640 to
