@@ -13,16 +13,13 @@ pub view Footing() {
   <div class="footing" style.top="{@held_at}px"></div>
 }
 
-var window_width = window.inner_width
-
 task give_room_back {
+  run while @held_at > 0.0
+
   window.on_scroll(_ => @held_at = min(@held_at, window.scroll_y))
 
   // At another width, everything has moved anyway. The height changes with a phone's address bar.
-  window.on_resize(_ => {
-    if window.inner_width != @window_width { @held_at = 0.0 }
-    @window_width = window.inner_width
-  })
-
+  width = window.inner_width
+  window.on_resize(_ => if window.inner_width != width { @held_at = 0.0 })
   await until false
 }
