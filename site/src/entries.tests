@@ -1,8 +1,8 @@
 import test_tabs { BrowserTab, css, wait }
 import ./display { Display }
 import ./player {
-  Earpiece, NoLayout, aim_at, best_noted, noted_aims, noted_scores, open_courtyard, pinned,
-  shown_aim, throw_at, throw_near_miss, throw_win,
+  Earpiece, NoLayout, aim_at, best_by_title, best_noted, is_ball_home, noted_aims, noted_scores,
+  open_courtyard, pinned, shown_aim, throw_at, throw_near_miss, throw_win,
 }
 import ./speaker { Speaker }
 
@@ -125,6 +125,32 @@ test "a full notebook keeps its best and its pins, and a fourth pin is refused" 
   tab.click("Pin 40.0° left at power 50")
   tab.reload()
   expect pinned(tab) == to_the_left([10, 40, 20])
+}
+
+test "an entry can be pinned while a ball is in the air, and the ball flies on" {
+  tab = open_courtyard(1)
+  throw_near_miss(tab)
+  aim_at(tab, 57, 64)
+  tab.click("Throw")
+  wait(700ms)
+  tab.click("Pin 25.0° right at power 64")
+  expect pinned(tab) == ["25.0° right at 64"] and not is_ball_home(tab)
+  wait(9s)
+  expect noted_aims(tab) == ["28.5° right at 64", "25.0° right at 64"]
+  expect pinned(tab) == ["25.0° right at 64"] and best_by_title(tab) == ["★ 100%"]
+}
+
+test "the refusal of a fourth pin goes with its courtyard, and the three pins stay" {
+  tab = open_courtyard(1)
+  for degrees in [13, 12, 11, 10] { throw_at(tab, 2 * degrees, 8) }
+  for degrees in [13, 12, 11, 10] { tab.click("Pin {degrees}.0° right at power 8") }
+  tab.click("Songbook")
+  expect tab.count(css(".toast")) == 1
+  tab.click(css(".tune:nth-child(2)"))
+  wait(500ms)
+  expect tab.count(css(".toast")) == 0
+  tab.back()
+  expect pinned(tab) == ["11.0° right at 8", "12.0° right at 8", "13.0° right at 8"]
 }
 
 test "two tabs share one notebook, and an aim that's thrown again keeps its pin" {

@@ -1,4 +1,4 @@
-import test_tabs { BrowserTab, open_blank_tab, open_tab, wait }
+import test_tabs { BrowserTab, css, open_blank_tab, open_tab, wait }
 import ./display { Display }
 import ./player {
   Earpiece, NoLayout, aim_at, best_by_title, best_noted, bests, noted_aims, noted_scores, pinned,
@@ -71,6 +71,33 @@ test "notebooks that can't be read cost no score, star or record of help" {
   throw_at(tab, -46, 82)
   tab.reload()
   expect noted_scores(tab) == "100%" and bests(tab) == ["★ 100%", "100%"]
+}
+
+// Takes a hint and lands the near miss, and then cuts one saved text short and reloads.
+fn open_after_damage_to(key: Str) -> BrowserTab {
+  tab = open_tab("/?yard=1")
+  tab.click("Hint")
+  throw_near_miss(tab)
+  saved = tab.stored(:local, key) else panic("nothing was saved there")
+  tab.store(:local, key, saved.first_bytes(saved.size - 3))
+  tab.reload()
+  tab
+}
+
+test "scores that can't be read go without a message, and cost no notebook or record of help" {
+  tab = open_after_damage_to("progress")
+  expect best_by_title(tab).is_empty() and tab.count(css(".toast, #notices p")) == 0
+  expect noted_aims(tab) == ["25.0° right at 64"] and noted_scores(tab) == "75%"
+  throw_win(tab)
+  expect best_by_title(tab) == ["100%"]
+}
+
+test "a record of help that can't be read counts as no help, and costs no score or notebook" {
+  tab = open_after_damage_to("helped")
+  expect best_by_title(tab) == ["75%"] and noted_aims(tab) == ["25.0° right at 64"]
+  expect tab.is_visible("Hint and Show me give up this tune’s star.")
+  throw_win(tab)
+  expect best_by_title(tab) == ["★ 100%"]
 }
 
 test "a notebook that can't be saved still lasts while the page is open" {

@@ -1,6 +1,8 @@
 import test_tabs { BrowserTab, css, open_tab, wait }
 import ./display { Display }
-import ./player { Earpiece, NoLayout, aim_at, bests, heard, shown_aim, throw_at }
+import ./player {
+  Earpiece, NoLayout, aim_at, best_by_title, bests, heard, origin, shown_aim, throw_at,
+}
 import ./speaker { Speaker }
 
 with test_tabs, Speaker = Earpiece {}, Display = NoLayout {}
@@ -98,4 +100,25 @@ test "two tabs that throw at once each save the score of their own courtyard" {
   first.click("Throw")
   throw_at(second, -46, 82)
   expect bests(first) == ["75%", "★ 100%"] and bests(second) == bests(first)
+}
+
+test "the last courtyard leads on to the first" {
+  tab = open_tab("/?yard=9999")
+  throw_at(tab, 103, 90)
+  expect heard() == [:d, :c, :d, :c, :d, :c] and best_by_title(tab) == ["★ 100%"]
+  tab.click("Next courtyard")
+  expect heading(tab) == "Courtyard 1: Three Blind Mice" and tab.address() == "/?yard=1"
+  expect shown_aim(tab) == ["straight", "50"]
+}
+
+test "picking the courtyard that you're in plays its tune, and keeps the aim, result and chalk" {
+  tab = open_tab("/?yard=1")
+  tab.click("Hint")
+  throw_at(tab, 50, 64)
+  tab.click("Songbook")
+  tab.click(css(".tune:nth-child(1)"))
+  wait(4s)
+  expect heard()[4..] == [:e, :d, :c] and shown_aim(tab) == ["25.0° right", "64"]
+  expect origin(tab) == ["Throw 1"] and tab.texts(css(".percent")) == ["75%"]
+  expect tab.count(css(".chalk path")) == 1
 }

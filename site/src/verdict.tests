@@ -75,6 +75,15 @@ test "a stray note doesn't spoil a lone right one" {
   ]
 }
 
+test "a second stray note takes that poor throw to nothing, since three wrong is fewer edits" {
+  tab = open_tab("/?yard=2")
+  throw_at(tab, 0, 50)
+  expect rows(tab)[1] == "– – C′ C" and tab.texts(css(".percent")) == ["25%"]
+  throw_at(tab, -35, 5)
+  expect rows(tab)
+    == ["F A C′", "C′ C D′", "wrong wrong wrong", "A tune of your own / 3 wrong / 0%"]
+}
+
 test "the score is the share of the line-up that's right, rounded down" {
   (number, turn, tallied, percent) = each(
     (4, 50, "1 right, 3 missing, 1 extra", "20%"),
