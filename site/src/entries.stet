@@ -2,6 +2,7 @@
 import icons { Icon }
 import ./controls { direction }
 import ./game
+import ./pinning
 import ./round { Attempt }
 
 pub view Entries() {
@@ -55,7 +56,7 @@ view Entry(entry: Attempt) {
       class="plain pin"
       aria-label="Pin {@name}"
       aria-pressed={@is_pinned}
-      on.click={if @is_pinned { game.unpin(entry.aimed) } else { game.pin(entry.aimed) }}
+      on.click={if @is_pinned { pinning.unpin(entry.aimed) } else { pinning.pin(entry.aimed) }}
     >
       <Icon name={icons.pin}/>
     </button>

@@ -1,7 +1,5 @@
 // The page's state, and what a player can do to it.
 import router
-import storage
-import widgets/toasts
 import ./aim { Aim }
 import ./courtyard
 import ./dragging
@@ -9,23 +7,14 @@ import ./flight { Force, Strike }
 import ./levels { Number }
 import ./notebook
 import ./notes { Note }
-import ./progress { Helped, Progress }
+import ./pinning
 import ./round { Round }
+import ./saves
 import ./scrolling
-import ./shelf { Shelf }
 import ./speaker { Speaker }
 
 // A note that's still ringing. If no railing was struck, all that are tuned to it ring in sympathy.
 pub data Chime { key id: Int, note: Note, force: Force, railing: Int? }
-
-live saved = storage.slot("progress", Progress {})
-pub live saved_progress = @saved.value
-
-// This has its own slot, so that a hint in one tab can't overwrite a score that lands in another.
-live helped = storage.slot("helped", Helped {})
-
-// So do the notebooks, so that no damage to them can cost a score or a record of help.
-live shelved = storage.slot("notebooks", Shelf {})
 
 pub var visit = first_visit()
 pub var aimed = Aim {}
@@ -38,14 +27,14 @@ pub live trail = @visit.trail()
 pub live chalk = @visit.chalk()
 pub live has_begun = @notes_sounded > 0 or @visit.latest is not none or @visit.playing is not none
 pub live is_throwing = @visit.is_throwing()
-live is_unaided = not @helped.value.numbers.has(@level.number)
-pub live can_earn_star = @is_unaided and @saved_progress.best(@level.number)?.has_star != true
+live is_unaided = not saves.has_had_help(@level.number)
+pub live can_earn_star = @is_unaided and saves.best(@level.number)?.has_star != true
 
 // The last throw's result is put away while the next is in the air.
 pub live outcome = if @is_throwing { none } else { @visit.latest }
 pub live chosen = if @outcome?.source == :notebook { @outcome?.aimed } else { none }
 
-live book = @shelved.value.notebook(@level.number)
+live book = saves.notebook_of(@level.number)
 pub live pins = @book.pins
 pub live entries = @book.aims.map(aimed => round.recall(@level, aimed))
 
@@ -59,7 +48,7 @@ pub fn chime_in(railing: Int, note: Note) -> Chime? {
 
 // The address names the courtyard, so that it can be sent to a friend.
 fn requested_number() -> Number {
-  Number.of(router.query("yard")?.to_int() else 0) else @saved_progress.first_unsolved()
+  Number.of(router.query("yard")?.to_int() else 0) else saves.first_unsolved()
 }
 
 fn first_visit() -> Round { Round(levels.build(requested_number())) }
@@ -75,7 +64,7 @@ task follow_address {
 fn enter(number: Number) {
   if number == @level.number { return }
   dragging.cancel()
-  refuse_pin.stop()
+  pinning.dismiss_refusal()
   @visit = Round(levels.build(number))
   @aimed = Aim {}
   @chimes.clear()
@@ -96,9 +85,7 @@ pub fn throw() {
   claim Speaker.wake called and Round.throw(aimed: @aimed) called
 
   Speaker.wake()
-
-  // A tab that has been frozen may not have heard of help in another.
-  @helped.read_again()
+  saves.catch_up_on_help()
   scrolling.hold_place()
   @visit.throw(@aimed, @is_unaided)
 }
@@ -112,17 +99,19 @@ pub fn listen() {
 
 pub fn watch() {
   claim Speaker.wake called and Round.watch called
-  claim if @visit.playing?.activity == :watching { remember_help called }
+  claim if @visit.playing?.activity == :watching {
+    saves.remember_help(number: @level.number) called
+  }
 
   Speaker.wake()
   @visit.watch()
-  if not @visit.is_throwing() { remember_help() }
+  if not @visit.is_throwing() { saves.remember_help(@level.number) }
 }
 
 // The rest of the flight passes as one long frame, so the ball lands just as it would have.
 pub fn skip() {
   claim if old @visit.is_throwing() { Speaker.wake called } else { identical(@visit, old @visit) }
-  claim never uses remember_help
+  claim never uses saves.remember_help
 
   if not @visit.is_throwing() { return }
   Speaker.wake()
@@ -130,20 +119,15 @@ pub fn skip() {
 }
 
 pub fn take_hint() {
-  claim remember_help called
+  claim saves.remember_help(number: @level.number) called
 
   @visit.take_hint()
-  remember_help()
-}
-
-fn remember_help() {
-  number = @level.number
-  @helped.change(it => it.add(number))
+  saves.remember_help(@level.number)
 }
 
 pub fn choose(entry: Aim) {
   claim never uses Speaker
-  claim remember_help never called
+  claim saves.remember_help never called
 
   if @visit.is_throwing() { return }
 
@@ -161,31 +145,12 @@ pub fn choose(entry: Aim) {
 pub fn replay() {
   claim before Round.replay() { Speaker.wake called }
   claim if not old @visit.is_throwing() and old @visit.latest is not none { Round.replay called }
-  claim remember_help never called
+  claim saves.remember_help never called
 
   if @outcome is none { return }
   Speaker.wake()
   @visit.replay()
   Window.scroll_into_view("picture")
-}
-
-pub fn pin(entry: Aim) {
-  number = @level.number
-  is_allowed = @shelved.change(it => it.change(number, book => book.pin(entry)))
-  if is_allowed { refuse_pin.stop() } else { refuse_pin() }
-}
-
-pub fn unpin(entry: Aim) {
-  number = @level.number
-  @shelved.change(it => it.change(number, book => book.unpin(entry)))
-  refuse_pin.stop()
-}
-
-// Stopping this takes its toast away, so there's never more than one, or one that's out of date.
-action refuse_pin() {
-  restart if running
-
-  _ = await toasts.show_with_button("A notebook has only three pins. Unpin one first.", "OK")
 }
 
 // Sounds one note of the phrase, unless it would be taken for a strike.
@@ -254,16 +219,9 @@ fn advance(time: Duration, is_skip: Bool = false) {
       and not @is_throwing
       and @visit.earned() is some(best) {
     scrolling.hold_place()
-    @saved.change(it => it.record(best))
-    note_down(thrown)
+    saves.record_score(best)
+    saves.note_down(@level, thrown)
   }
-}
-
-fn note_down(landed: Aim) {
-  here = @level
-  @shelved.change(it => it.change(here.number, book => {
-    book.add(landed, aimed => round.recall(here, aimed).score.percent)
-  }))
 }
 
 task perform {
