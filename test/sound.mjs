@@ -37,7 +37,7 @@ test("a note that's struck three times in quick succession is heard three times"
 });
 
 test("the lightest graze rings, and a harder hit is louder and brighter", async () => {
-  // Each of these strikes only the E, with forces of 0, 30 and 90, as game.tests checks.
+  // Each of these strikes only the E, with forces of 0, 30 and 90, as sounding.tests checks.
   const hits = [];
   for (const [turn, power] of [[26, 15], [25, 50], [30, 100]]) {
     const { notes, names, right } = await record(1, throwAt(turn, power), wait(4));

@@ -28,18 +28,18 @@ claim never uses Round.watch except [game.watch]
 claim never uses Round.replay except [game.replay]
 
 // Nothing else can take a strike before it's sounded, or make a sound that passes for one.
-claim never uses Round.advance except [game.play_on]
-claim never uses Speaker.clang except [game.play_on, game.try_note]
+claim never uses Round.advance except [game.advance_and_sound]
+claim never uses Speaker.clang except [game.advance_and_sound, game.try_note]
 
 // No handler can drop a throw or wipe the chalk, except by leaving for another courtyard.
 claim never uses Round.new except [game.first_visit, game.enter]
 
 // No handler can give a hint without remembering it, or record a score of its own.
 claim never uses Round.take_hint except [game.take_hint]
-claim never uses Progress.record except [game.advance]
+claim never uses Progress.record except [game.pass_time]
 
 // Nothing but a landing adds to a notebook or reorders it.
-claim never uses Notebook.add except [game.advance]
+claim never uses Notebook.add except [game.pass_time]
 
 view Page() {
   var shows_songbook = false

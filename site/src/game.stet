@@ -1,9 +1,11 @@
 // The page's state, and what a player can do to it.
+//
+// A browser starts sound only during a press, and any press may be the first. So each command that
+// can lead to a sound wakes the speaker, and claims that it does.
 import router
 import ./aim { Aim }
-import ./courtyard
 import ./dragging
-import ./flight { Force, Strike }
+import ./flight
 import ./levels { Number }
 import ./notebook
 import ./notes { Note }
@@ -11,21 +13,17 @@ import ./pinning
 import ./round { Round }
 import ./saves
 import ./scrolling
+import ./sounding { clangs }
 import ./speaker { Speaker }
-
-// A note that's still ringing. If no railing was struck, all that are tuned to it ring in sympathy.
-pub data Chime { key id: Int, note: Note, force: Force, railing: Int? }
 
 pub var visit = first_visit()
 pub var aimed = Aim {}
-pub var chimes = List<Chime>()
-var notes_sounded = 0
 
 pub live level = @visit.level
 pub live yard = @level.puzzle.yard
 pub live trail = @visit.trail()
 pub live chalk = @visit.chalk()
-pub live has_begun = @notes_sounded > 0 or @visit.latest is not none or @visit.playing is not none
+pub live has_begun = sounding.has_sounded or @visit.latest is not none or @visit.playing is not none
 pub live is_throwing = @visit.is_throwing()
 live is_unaided = not saves.has_had_help(@level.number)
 pub live can_earn_star = @is_unaided and saves.best(@level.number)?.has_star != true
@@ -40,11 +38,6 @@ pub live entries = @book.aims.map(aimed => round.recall(@level, aimed))
 
 pub live best_entry =
   notebook.best_of(@entries.map(entry => entry.score.percent)).map(i => @entries[i])
-
-// The latest note that's ringing in this railing.
-pub fn chime_in(railing: Int, note: Note) -> Chime? {
-  @chimes.last_where(chime => chime.note == note and (chime.railing else railing) == railing)
-}
 
 // The address names the courtyard, so that it can be sent to a friend.
 fn requested_number() -> Number {
@@ -67,7 +60,7 @@ fn enter(number: Number) {
   pinning.dismiss_refusal()
   @visit = Round(levels.build(number))
   @aimed = Aim {}
-  @chimes.clear()
+  sounding.clear_chimes()
 }
 
 pub fn go_to(number: Number) {
@@ -80,7 +73,6 @@ pub fn set_aim(to: Aim) { @aimed = to }
 
 pub fn nudge(turn: Int = 0, power: Int = 0) { @aimed = @aimed.nudged(turn: turn, power: power) }
 
-// Any of these three can be a player's first press, so each has to wake the speaker.
 pub fn throw() {
   claim Speaker.wake called and Round.throw(aimed: @aimed) called
 
@@ -115,7 +107,7 @@ pub fn skip() {
 
   if not @visit.is_throwing() { return }
   Speaker.wake()
-  advance(flight.longest_wait, is_skip: true)
+  pass_time(flight.longest_wait)
 }
 
 pub fn take_hint() {
@@ -141,7 +133,6 @@ pub fn choose(entry: Aim) {
   Window.scroll_into_view("picture")
 }
 
-// After a reload and a choice, this too can be the first press that makes a sound.
 pub fn replay() {
   claim before Round.replay() { Speaker.wake called }
   claim if not old @visit.is_throwing() and old @visit.latest is not none { Round.replay called }
@@ -160,61 +151,13 @@ pub fn try_note(note: Note) {
 
   if @visit.may_strike() { return }
   Speaker.wake()
-  sound(note, 55, railing: none)
+  sounding.sound_pressed(note)
 }
 
-// The note and force of each clang that a function has asked the speaker for.
-spec fn clangs() -> [(Note, Force)] {
-  Speaker.clang.calls.map(call => (call.args.note, call.args.force))
-}
-
-fn sound(note: Note, force: Force, railing: Int?, delay: Duration = 0s) {
-  claim clangs() == [(note, force)]
-
-  pan = if railing is some(i) {
-    1.4 * (@yard.railings[i].center().x / courtyard.width - 0.5)
-  } else {
-    0.0
-  }
-
-  Speaker.clang(note, force, pan, delay)
-  @notes_sounded += 1
-  show_chime(Chime { id: @notes_sounded, note, force, railing })
-}
-
-action show_chime(chime: Chime) {
-  overlap if running
-
-  @chimes.push(chime)
-  await sleep(1s)
-  @chimes.retain(other => other.id != chime.id)
-}
-
-// Struck together, a skip's notes would merge into one. So they're played as a run, which is kept
-// short, since the next throw needn't wait for it.
-const widest_run_gap = 100ms
-const longest_run = 500ms
-
-fn play_on(time: Duration, is_skip: Bool) {
-  // The speaker gets each strike that falls due, in order, and nothing else.
-  claim Round.advance.calls.size == 1
-  claim every Round.advance() returned due {
-    clangs() == due.map(strike => (strike.note, strike.force))
-  }
-
-  // The phrase mustn't give away which railings played it.
-  is_unseen = @visit.playing?.activity == :listening
-  strikes = @visit.advance(time)
-  for i, strike in strikes {
-    railing: Int? = if is_unseen { none } else { strike.railing }
-    delay = if is_skip { min(widest_run_gap, longest_run / strikes.size) * i } else { 0s }
-    sound(strike.note, strike.force, railing, delay: delay)
-  }
-}
-
-fn advance(time: Duration, is_skip: Bool = false) {
+// Moves on whatever is playing. If that lands the player's ball, its score and entry are saved.
+fn pass_time(time: Duration) {
   was_playing = @visit.playing?.activity
-  play_on(time, is_skip)
+  advance_and_sound(time)
   if was_playing is some(:throwing(thrown, _))
       and not @is_throwing
       and @visit.earned() is some(best) {
@@ -224,7 +167,19 @@ fn advance(time: Duration, is_skip: Bool = false) {
   }
 }
 
-task perform {
+fn advance_and_sound(time: Duration) {
+  // The speaker gets each strike that falls due, in order, and nothing else.
+  claim Round.advance.calls.size == 1
+  claim every Round.advance() returned due {
+    clangs() == due.map(strike => (strike.note, strike.force))
+  }
+
+  is_unseen = @visit.playing?.activity == :listening
+  strikes = @visit.advance(time)
+  sounding.sound_strikes(strikes, time, @yard, is_unseen)
+}
+
+task pass_time_each_frame {
   run while @visit.playing is not none
 
   var last_frame = await Window.next_frame()
@@ -234,6 +189,6 @@ task perform {
     // A hidden tab gets no frames. The ball waits for it, or its notes would all come at once.
     seconds = min(now - last_frame, 100.0) / 1000.0
     last_frame = now
-    advance(Duration.from_float_seconds(seconds) else panic("a frame has no length"))
+    pass_time(Duration.from_float_seconds(seconds) else panic("a frame has no length"))
   }
 }

@@ -10,6 +10,7 @@ import ./marks { Arrow, Arrowhead, Ball, BestPath, Chalk, ChalkCrosses, Spots, T
 import ./picture
 import ./scenery { Scenery }
 import ./skipping { Skip }
+import ./sounding
 import ./weather { Leaves }
 
 pub view Stage() {
@@ -82,7 +83,7 @@ view Uprights() {
   <g>
     for i, railing in game.yard.railings key i {
       if @cover == i { <Ball at={@ball} activity={@activity}/> }
-      chime = game.chime_in(i, railing.note)
+      chime = sounding.chime_in(i, railing.note)
 
       // A new key starts the animations again.
       <Ironwork key={chime?.id else 0} railing={railing} ringing={chime?.force}/>

@@ -1,3 +1,4 @@
+// Which notes reach the speaker, and which railings ring. test/sound.mjs listens to the result.
 import test_tabs { css, open_tab, wait }
 import ./display { Display }
 import ./player { Earpiece, NoLayout, aim_at, heard, is_ball_home, throw_at }
