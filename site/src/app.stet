@@ -1,6 +1,7 @@
 import icons { Icon }
 import widgets/toasts { ToastList }
 import widgets/tooltips { Tooltips }
+import ./address
 import ./controls { Controls }
 import ./display { BrowserDisplay, Display }
 import ./double_press { TimeStamps, Timing }
@@ -33,6 +34,7 @@ claim never uses Speaker.clang except [game.advance_and_sound, game.try_note]
 
 // No handler can drop a throw or wipe the chalk, except by leaving for another courtyard.
 claim never uses Round.new except [game.first_visit, game.enter]
+claim never uses game.enter except [address.go_to, address.follow]
 
 // No handler can give a hint without remembering it, or record a score of its own.
 claim never uses Round.take_hint except [game.take_hint]

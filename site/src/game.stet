@@ -2,10 +2,11 @@
 //
 // A browser starts sound only during a press, and any press may be the first. So each command that
 // can lead to a sound wakes the speaker, and claims that it does.
-import router
+import ./address
 import ./aim { Aim }
 import ./dragging
 import ./flight
+import ./frames
 import ./levels { Number }
 import ./notebook
 import ./notes { Note }
@@ -39,34 +40,16 @@ pub live entries = @book.aims.map(aimed => round.recall(@level, aimed))
 pub live best_entry =
   notebook.best_of(@entries.map(entry => entry.score.percent)).map(i => @entries[i])
 
-// The address names the courtyard, so that it can be sent to a friend.
-fn requested_number() -> Number {
-  Number.of(router.query("yard")?.to_int() else 0) else saves.first_unsolved()
-}
+fn first_visit() -> Round { Round(levels.build(address.requested_number())) }
 
-fn first_visit() -> Round { Round(levels.build(requested_number())) }
-
-task follow_address {
-  restart on router.url
-
-  number = requested_number()
-  enter(number)
-  router.replace("?yard={number}")
-}
-
-fn enter(number: Number) {
+// Starts afresh in another courtyard.
+pub fn enter(number: Number) {
   if number == @level.number { return }
   dragging.cancel()
   pinning.dismiss_refusal()
   @visit = Round(levels.build(number))
   @aimed = Aim {}
   sounding.clear_chimes()
-}
-
-pub fn go_to(number: Number) {
-  enter(number)
-  router.push("?yard={number}")
-  listen()
 }
 
 pub fn set_aim(to: Aim) { @aimed = to }
@@ -182,13 +165,5 @@ fn advance_and_sound(time: Duration) {
 task pass_time_each_frame {
   run while @visit.playing is not none
 
-  var last_frame = await Window.next_frame()
-  loop {
-    now = await Window.next_frame()
-
-    // A hidden tab gets no frames. The ball waits for it, or its notes would all come at once.
-    seconds = min(now - last_frame, 100.0) / 1000.0
-    last_frame = now
-    pass_time(Duration.from_float_seconds(seconds) else panic("a frame has no length"))
-  }
+  await frames.follow(frame => pass_time(frame))
 }

@@ -1,6 +1,7 @@
 // The dialog for choosing a courtyard.
 import icons { Icon }
 import widgets/dialog { Dialog }
+import ./address
 import ./best_score { BestScore }
 import ./game
 import ./levels { Number }
@@ -8,7 +9,7 @@ import ./tunes { Tune }
 
 pub view Songbook(on.close) {
   fn choose(number: Number) {
-    game.go_to(number)
+    address.go_to(number)
     on.close()
   }
 

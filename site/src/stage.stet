@@ -1,6 +1,7 @@
 // The picture of the courtyard. The scenery has an <svg> of its own, so that the browser needn't
 // paint it again each time the ball moves.
 import icons { Icon }
+import ./address
 import ./dragging
 import ./game
 import ./help { Welcome }
@@ -49,7 +50,7 @@ view Picture() {
       <p class="replaying"><Icon name={icons.rotate_ccw}/>"Replaying"</p>
     }
     if game.outcome?.score.percent == 100 {
-      <button class="primary next" on.click={game.go_to(levels.after(game.level.number))}>
+      <button class="primary next" on.click={address.go_to(levels.after(game.level.number))}>
         "Next courtyard" <Icon name={icons.arrow_right}/>
       </button>
     }
