@@ -7,9 +7,6 @@ import ./game
 import ./weather { Vane }
 
 pub view Controls() {
-  // Leaving a courtyard or pinching makes new sliders, which lets go of one that's held.
-  live grip = (game.level.number, dragging.pinches)
-
   <section class="panel" aria-label="Your aim">
     <Vane gale={game.yard.gale}/>
     <div class="dial">
@@ -18,7 +15,7 @@ pub view Controls() {
         <Icon name={icons.chevron_left}/>
       </button>
       <input
-        key={@grip}
+        key={dragging.slider_key}
         id="direction"
         type="range"
         aria-label="Direction"
@@ -39,7 +36,7 @@ pub view Controls() {
         <Icon name={icons.minus}/>
       </button>
       <input
-        key={@grip}
+        key={dragging.slider_key}
         id="power"
         type="range"
         aria-label="Power"

@@ -45,7 +45,7 @@ fn first_visit() -> Round { Round(levels.build(address.requested_number())) }
 // Starts afresh in another courtyard.
 pub fn enter(number: Number) {
   if number == @level.number { return }
-  dragging.cancel()
+  dragging.cancel_and_free_sliders()
   pinning.dismiss_refusal()
   @visit = Round(levels.build(number))
   @aimed = Aim {}
