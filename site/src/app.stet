@@ -4,7 +4,6 @@ import widgets/tooltips { Tooltips }
 import ./address
 import ./controls { Controls }
 import ./display { BrowserDisplay, Display }
-import ./double_press { TimeStamps, Timing }
 import ./dragging
 import ./entries { Entries }
 import ./game
@@ -18,9 +17,11 @@ import ./scrolling { Footing }
 import ./songbook { Songbook }
 import ./speaker { Speaker, Synthesizer }
 import ./stage { Stage }
+import ./stray_presses { Positions, ScreenPositions, TimeStamps, Timing }
 import ./verdict { Verdict }
 
 with Speaker = Synthesizer {}, Display = BrowserDisplay {}, Timing = TimeStamps {}
+with Positions = ScreenPositions {}
 
 // No handler can start something playing without going through a function that wakes the speaker.
 claim never uses Round.throw except [game.throw]

@@ -3,15 +3,10 @@
 import browser
 import page
 
-// `x` and `y` are on the screen itself, so neither scrolling nor zooming moves them.
-pub data Spot { x: F64, y: F64, courtyard_top: F64 }
-
 // Whether the page is zoomed in, or scrolled past its header.
 pub var is_roaming = false
 
 pub port Display {
-  spot_of(press: browser.PointerEvent) -> Spot?
-
   // Keeps the style sheets told what's in view, from now on.
   follow_view()
 }
@@ -19,10 +14,6 @@ pub port Display {
 pub data BrowserDisplay {}
 
 pub BrowserDisplay is Display {
-  fn spot_of(self, press: browser.PointerEvent) -> Spot? {
-    Spot { x: press.screen_x, y: press.screen_y, courtyard_top: (try page.rect(".yard")).y }
-  }
-
   fn follow_view(self) {
     view = window.visual_viewport else return
     describe(view)

@@ -1,7 +1,7 @@
 import test_tabs { BrowserTab, css, open_tab, wait }
-import ./double_press { Timing }
 import ./player { Earpiece, TestClock, aim_at, heard, open_touch_screen, shown_aim }
 import ./speaker { Speaker }
+import ./stray_presses { Timing }
 
 with test_tabs, Speaker = Earpiece {}, Timing = TestClock {}
 

@@ -5,8 +5,9 @@ import ./player {
   open_courtyard, pinned, shown_aim, throw_at, throw_near_miss, throw_win,
 }
 import ./speaker { Speaker }
+import ./stray_presses { Positions }
 
-with test_tabs, Speaker = Earpiece {}, Display = NoLayout {}
+with test_tabs, Speaker = Earpiece {}, Positions = NoLayout {}, Display = NoLayout {}
 
 fn says_its_purpose(tab: BrowserTab) -> Bool {
   tab.has_text(css(".notebook"), "go back to a near miss")

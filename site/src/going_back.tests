@@ -7,8 +7,9 @@ import ./player {
   open_courtyard, origin, shown_aim, shown_result, throw_at, throw_near_miss, throw_win,
 }
 import ./speaker { Speaker }
+import ./stray_presses { Positions }
 
-with test_tabs, Speaker = Earpiece {}, Display = NoLayout {}
+with test_tabs, Speaker = Earpiece {}, Positions = NoLayout {}, Display = NoLayout {}
 
 fn chosen(tab: BrowserTab) -> List<Text> { tab.texts(css(`.chosen [aria-current="true"] .aimed`)) }
 

@@ -1,9 +1,9 @@
 // The courtyard and Throw stay where they are as a ball leaves and lands.
 import random
 import test_tabs { BoundingBox, BrowserTab, css, wait }
-import ./double_press { Timing }
 import ./player { Earpiece, TestClock, aim_at, open_touch_screen, throw_at }
 import ./speaker { Speaker }
+import ./stray_presses { Timing }
 
 with test_tabs, Speaker = Earpiece {}, Timing = TestClock {}
 

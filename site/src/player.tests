@@ -1,11 +1,11 @@
 // Steps that the page tests share.
 import browser
 import test_tabs { BrowserTab, css, open_blank_tab, open_tab, wait }
-import ./display { Display, Spot }
-import ./double_press { Timing }
+import ./display { Display }
 import ./flight { Force }
 import ./notes { Note }
 import ./speaker { Speaker }
+import ./stray_presses { Positions, Spot, Timing }
 
 // A silent speaker. `heard` lists the notes that it has been given.
 pub data Earpiece {}
@@ -18,8 +18,12 @@ pub Earpiece is Speaker {
 // For tests that have no use for layout. No press has a place, so none is half of a double press.
 pub data NoLayout {}
 
-pub NoLayout is Display {
+pub NoLayout is Positions {
   fn spot_of(self, _press: browser.PointerEvent) -> Spot? { none }
+  fn courtyard_top(self) -> F64? { none }
+}
+
+pub NoLayout is Display {
   fn follow_view(self) {}
 }
 

@@ -1,12 +1,12 @@
 // How the notebook and Skip share the screen with the courtyard, Throw and the result.
 import test_tabs { BoundingBox, BrowserTab, css, open_blank_tab, wait }
-import ./double_press { Timing }
 import ./player {
   Earpiece, TestClock, aim_at, best_by_title, entry, heard, open_courtyard, open_touch_screen,
   pinned, press_window, shown_aim, tap_window, throw_at,
 }
 import ./speaker { Speaker }
 import ./levels
+import ./stray_presses { Timing }
 
 with test_tabs, Speaker = Earpiece {}, Timing = TestClock {}
 

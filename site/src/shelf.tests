@@ -5,8 +5,9 @@ import ./player {
   throw_at, throw_near_miss, throw_win,
 }
 import ./speaker { Speaker }
+import ./stray_presses { Positions }
 
-with test_tabs, Speaker = Earpiece {}, Display = NoLayout {}
+with test_tabs, Speaker = Earpiece {}, Positions = NoLayout {}, Display = NoLayout {}
 
 const near_miss = `{"turn":50,"power":64}`
 const starred = `{"bests":[{"number":1,"percent":100,"has_star":true}]}`

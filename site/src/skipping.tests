@@ -6,8 +6,9 @@ import ./player {
   open_courtyard, origin, shown_aim, shown_result, throw_at,
 }
 import ./speaker { Speaker }
+import ./stray_presses { Positions }
 
-with test_tabs, Speaker = Earpiece {}, Display = NoLayout {}
+with test_tabs, Speaker = Earpiece {}, Positions = NoLayout {}, Display = NoLayout {}
 
 fn launch(tab: BrowserTab, turn: Int, power: Int) {
   aim_at(tab, turn, power)

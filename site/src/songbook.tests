@@ -4,8 +4,9 @@ import ./player {
   Earpiece, NoLayout, aim_at, best_by_title, bests, heard, origin, shown_aim, throw_at,
 }
 import ./speaker { Speaker }
+import ./stray_presses { Positions }
 
-with test_tabs, Speaker = Earpiece {}, Display = NoLayout {}
+with test_tabs, Speaker = Earpiece {}, Positions = NoLayout {}, Display = NoLayout {}
 
 fn heading(tab: BrowserTab) -> Text { tab.texts(css(".phrase .eyebrow, .phrase h2")).join(": ") }
 

@@ -2,8 +2,9 @@
 import test_tabs { css, open_tab, wait }
 import ./display { Display }
 import ./player { Earpiece, NoLayout, aim_at, heard, is_ball_home, throw_at }
+import ./stray_presses { Positions }
 
-with test_tabs, Speaker = Earpiece {}, Display = NoLayout {}
+with test_tabs, Speaker = Earpiece {}, Positions = NoLayout {}, Display = NoLayout {}
 
 test "Listen plays the phrase in its rhythm, and lights each note and its railing" {
   tab = open_tab("/")

@@ -12,6 +12,7 @@ import ./picture
 import ./scenery { Scenery }
 import ./skipping { Skip }
 import ./sounding
+import ./stray_presses
 import ./weather { Leaves }
 
 pub view Stage() {
@@ -35,8 +36,7 @@ view Picture() {
       on.pointerdown={dragging.begin(event)}
       on.pointermove={dragging.follow(event)}
       on.pointerup={dragging.release(event)}
-      // A tap that throws would end in a click on Skip, if that appeared under the finger.
-      on.touchend={event.prevent_default()}
+      on.touchend={stray_presses.withhold_click(event)}
       on.pointercancel={if dragging.is_holding(event) { dragging.cancel() }}
       on.contextmenu={dragging.interrupt(event)}
     >

@@ -1,7 +1,7 @@
 import test_tabs { BrowserTab, css, open_blank_tab, open_tab }
-import ./double_press { Timing }
 import ./player { Earpiece, TestClock, throw_at }
 import ./speaker { Speaker }
+import ./stray_presses { Timing }
 
 with test_tabs, Speaker = Earpiece {}, Timing = TestClock {}
 
