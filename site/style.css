@@ -14,7 +14,7 @@
   --memory: #8fc1ff;
   --iron: #1d1a2b;
 
-  /* display.stet keeps these up to date. */
+  /* in_view.stet keeps these up to date. */
   --zoom: 1;
   --view-left: 0px;
   --view-top: 0px;
@@ -79,14 +79,14 @@ dialog header { display: flex; align-items: center; justify-content: space-betwe
 /* Once the title is scrolled away or the page is zoomed, Skip can be at any height, so the toasts keep
    to its right. Stet's own notices, at the window's foot, always do. Like Skip, they all stay in view
    at their usual size. After a win there's no Skip, and it's Next courtyard that needs the room. */
-.roaming:not(:has(.next)) .toasts, #notices {
+.zoomed-or-past-header:not(:has(.next)) .toasts, #notices {
   --past-skip: calc(max(var(--lane-left), var(--view-left)) + 6rem / var(--zoom));
   max-width: calc(100% - (var(--past-skip) - var(--view-left)) * var(--zoom) - 0.25rem);
   margin: 0;
   scale: calc(1 / var(--zoom));
 }
 
-.roaming:not(:has(.next)) .toasts {
+.zoomed-or-past-header:not(:has(.next)) .toasts {
   --toasts-inset: calc(var(--view-top) + 0.25rem / var(--zoom)) auto auto var(--past-skip);
   transform-origin: top left;
 }

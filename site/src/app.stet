@@ -3,25 +3,25 @@ import widgets/toasts { ToastList }
 import widgets/tooltips { Tooltips }
 import ./address
 import ./controls { Controls }
-import ./display { BrowserDisplay, Display }
 import ./dragging
 import ./entries { Entries }
 import ./game
 import ./help { Help }
+import ./in_view { BrowserViewport, Viewport }
+import ./keeping_still { Footing }
 import ./keys
 import ./notebook { Notebook }
 import ./phrase { Phrase }
 import ./progress { Progress }
 import ./round { Round }
-import ./scrolling { Footing }
 import ./songbook { Songbook }
 import ./speaker { Speaker, Synthesizer }
 import ./stage { Stage }
 import ./stray_presses { Positions, ScreenPositions, TimeStamps, Timing }
 import ./verdict { Verdict }
 
-with Speaker = Synthesizer {}, Display = BrowserDisplay {}, Timing = TimeStamps {}
-with Positions = ScreenPositions {}
+with Speaker = Synthesizer {}, Viewport = BrowserViewport {}
+with Positions = ScreenPositions {}, Timing = TimeStamps {}
 
 // No handler can start something playing without going through a function that wakes the speaker.
 claim never uses Round.throw except [game.throw]
@@ -50,7 +50,7 @@ view Page() {
 
   <main
     class="dark"
-    class.roaming={display.is_roaming}
+    class.zoomed-or-past-header={in_view.is_zoomed_or_past_header}
     on.keydown={if event.key == "Escape" { dragging.cancel() } else { keys.press(event) }}
   >
     <header>

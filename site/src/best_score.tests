@@ -1,10 +1,10 @@
 import test_tabs { css, open_tab, wait }
-import ./display { Display }
+import ./in_view { Viewport }
 import ./player { Earpiece, NoLayout, aim_at, best_by_title, bests, heard, throw_at }
 import ./speaker { Speaker }
 import ./stray_presses { Positions }
 
-with test_tabs, Speaker = Earpiece {}, Positions = NoLayout {}, Display = NoLayout {}
+with test_tabs, Speaker = Earpiece {}, Positions = NoLayout {}, Viewport = NoLayout {}
 
 test "a made-up tune's best score shows by its title once a ball has landed, and stays" {
   tab = open_tab("/?yard=13")

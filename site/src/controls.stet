@@ -1,5 +1,4 @@
 // The panel for aiming and throwing.
-import browser
 import icons { Icon }
 import ./aim { Aim, widest_turn }
 import ./dragging
@@ -55,12 +54,6 @@ pub view Controls() {
       "Throw"
     </button>
   </section>
-}
-
-// On a phone, `Window.focus` would scroll to Throw, and so move the courtyard.
-pub fn focus_throw() {
-  throw = document.get_element_by_id("throw") else panic("there's always a Throw button")
-  throw.focus(prevent_scroll: true)
 }
 
 // On a slider, the arrow keys move that slider.

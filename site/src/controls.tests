@@ -1,10 +1,10 @@
 import test_tabs { css, open_tab, wait }
-import ./display { Display }
+import ./in_view { Viewport }
 import ./player { Earpiece, NoLayout, aim_at, is_ball_home, shown_aim }
 import ./speaker { Speaker }
 import ./stray_presses { Positions }
 
-with test_tabs, Speaker = Earpiece {}, Positions = NoLayout {}, Display = NoLayout {}
+with test_tabs, Speaker = Earpiece {}, Positions = NoLayout {}, Viewport = NoLayout {}
 
 test "the sliders and their buttons set the aim, and stop at its limits" {
   tab = open_tab("/")

@@ -1,5 +1,5 @@
 import test_tabs { BrowserTab, css, wait }
-import ./display { Display }
+import ./in_view { Viewport }
 import ./player {
   Earpiece, NoLayout, aim_at, best_by_title, best_noted, is_ball_home, noted_aims, noted_scores,
   open_courtyard, pinned, shown_aim, throw_at, throw_near_miss, throw_win,
@@ -7,7 +7,7 @@ import ./player {
 import ./speaker { Speaker }
 import ./stray_presses { Positions }
 
-with test_tabs, Speaker = Earpiece {}, Positions = NoLayout {}, Display = NoLayout {}
+with test_tabs, Speaker = Earpiece {}, Positions = NoLayout {}, Viewport = NoLayout {}
 
 fn says_its_purpose(tab: BrowserTab) -> Bool {
   tab.has_text(css(".notebook"), "go back to a near miss")

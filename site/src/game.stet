@@ -7,13 +7,14 @@ import ./aim { Aim }
 import ./dragging
 import ./flight
 import ./frames
+import ./in_view
+import ./keeping_still
 import ./levels { Number }
 import ./notebook
 import ./notes { Note }
 import ./pinning
 import ./round { Round }
 import ./saves
-import ./scrolling
 import ./sounding { clangs }
 import ./speaker { Speaker }
 
@@ -61,7 +62,7 @@ pub fn throw() {
 
   Speaker.wake()
   saves.catch_up_on_help()
-  scrolling.hold_place()
+  keeping_still.hold_place()
   @visit.throw(@aimed, @is_unaided)
 }
 
@@ -110,10 +111,7 @@ pub fn choose(entry: Aim) {
   dragging.cancel()
   @aimed = entry
   @visit.choose(entry)
-
-  // The notebook's list may scroll by itself. If the page has to, the courtyard comes first.
-  Window.scroll_into_view("chosen-entry")
-  Window.scroll_into_view("picture")
+  in_view.show_chosen_entry()
 }
 
 pub fn replay() {
@@ -124,7 +122,7 @@ pub fn replay() {
   if @outcome is none { return }
   Speaker.wake()
   @visit.replay()
-  Window.scroll_into_view("picture")
+  in_view.show_courtyard()
 }
 
 // Sounds one note of the phrase, unless it would be taken for a strike.
@@ -144,7 +142,7 @@ fn pass_time(time: Duration) {
   if was_playing is some(:throwing(thrown, _))
       and not @is_throwing
       and @visit.earned() is some(best) {
-    scrolling.hold_place()
+    keeping_still.hold_place()
     saves.record_score(best)
     saves.note_down(@level, thrown)
   }

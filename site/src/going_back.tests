@@ -1,6 +1,6 @@
 // Choosing an entry from the notebook, and replaying a throw.
 import test_tabs { BrowserTab, css, wait }
-import ./display { Display }
+import ./in_view { Viewport }
 import ./notes { Note }
 import ./player {
   Earpiece, NoLayout, aim_at, best_by_title, entry, heard, is_ball_home, noted_scores,
@@ -9,7 +9,7 @@ import ./player {
 import ./speaker { Speaker }
 import ./stray_presses { Positions }
 
-with test_tabs, Speaker = Earpiece {}, Positions = NoLayout {}, Display = NoLayout {}
+with test_tabs, Speaker = Earpiece {}, Positions = NoLayout {}, Viewport = NoLayout {}
 
 fn chosen(tab: BrowserTab) -> List<Text> { tab.texts(css(`.chosen [aria-current="true"] .aimed`)) }
 

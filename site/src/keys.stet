@@ -1,7 +1,7 @@
 // The keyboard's commands. The help lists them from here too.
 import widgets/shortcuts { Command, Listener }
-import ./controls { focus_throw }
 import ./game
+import ./in_view
 
 pub type Order = turn(Int) | power(Int) | throw | skip | listen | hint | best | replay
 
@@ -33,12 +33,7 @@ pub fn press(key: KeyEvent) {
     :replay => game.replay()
   }
 
-  // Nothing may scroll as a ball leaves or lands.
-  if order is :throw | :skip { return focus_throw() }
-
-  // This lets Space and Enter throw next, without taking those keys from the other buttons.
-  Window.focus("throw")
-
-  // A small window can't show both that button and the courtyard.
-  Window.scroll_into_view("picture")
+  // This lets Space and Enter throw next, without taking those keys from the other buttons. Nothing
+  // may scroll as a ball leaves or lands.
+  in_view.focus_throw(shows_courtyard: order is not (:throw | :skip))
 }

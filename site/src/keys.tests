@@ -33,6 +33,16 @@ test "aiming by keys in a small window doesn't scroll the courtyard away" {
   expect shows_courtyard(tab, 800)
 }
 
+test "a key that aims brings Throw into view too, if the window can hold it with the courtyard" {
+  tab = open_tab("/")
+  tab.resize(390, 640)
+  before = tab.bounding_box("Throw")
+  expect before.y > 640.0 and shows_courtyard(tab, 640)
+  tab.press("left")
+  throw = tab.bounding_box("Throw")
+  expect throw.y + throw.height < 640.0 and shows_courtyard(tab, 640)
+}
+
 test "every shortcut but Throw and Skip shows the whole courtyard, in a window of any shape" {
   set_time_limit(120s)
   (width, height) = each((360, 560), (683, 330), (960, 400))

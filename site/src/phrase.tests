@@ -1,10 +1,10 @@
 import test_tabs { css, open_tab, wait }
-import ./display { Display }
+import ./in_view { Viewport }
 import ./player { Earpiece, NoLayout, heard, is_ball_home, throw_at }
 import ./speaker { Speaker }
 import ./stray_presses { Positions }
 
-with test_tabs, Speaker = Earpiece {}, Positions = NoLayout {}, Display = NoLayout {}
+with test_tabs, Speaker = Earpiece {}, Positions = NoLayout {}, Viewport = NoLayout {}
 
 test "each hint chalks one more leg, and the chalk is the path of a throw that wins" {
   tab = open_tab("/")

@@ -1,7 +1,7 @@
 // Steps that the page tests share.
 import browser
 import test_tabs { BrowserTab, css, open_blank_tab, open_tab, wait }
-import ./display { Display }
+import ./in_view { Viewport }
 import ./flight { Force }
 import ./notes { Note }
 import ./speaker { Speaker }
@@ -23,8 +23,8 @@ pub NoLayout is Positions {
   fn courtyard_top(self) -> F64? { none }
 }
 
-pub NoLayout is Display {
-  fn follow_view(self) {}
+pub NoLayout is Viewport {
+  fn follow(self) {}
 }
 
 // For the other tests, in which a press is made just when the page hears it.

@@ -1,11 +1,11 @@
 import random
 import test_tabs { BrowserTab, css, open_blank_tab, open_tab, wait }
-import ./display { Display }
+import ./in_view { Viewport }
 import ./player { Earpiece, NoLayout, aim_at, best_by_title, bests, throw_at }
 import ./speaker { Speaker }
 import ./stray_presses { Positions }
 
-with test_tabs, Speaker = Earpiece {}, Positions = NoLayout {}, Display = NoLayout {}
+with test_tabs, Speaker = Earpiece {}, Positions = NoLayout {}, Viewport = NoLayout {}
 
 // This plays courtyard 1's tune.
 fn win(tab: BrowserTab) { throw_at(tab, 57, 64) }

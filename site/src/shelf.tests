@@ -1,5 +1,5 @@
 import test_tabs { BrowserTab, css, open_blank_tab, open_tab, wait }
-import ./display { Display }
+import ./in_view { Viewport }
 import ./player {
   Earpiece, NoLayout, aim_at, best_by_title, best_noted, bests, noted_aims, noted_scores, pinned,
   throw_at, throw_near_miss, throw_win,
@@ -7,7 +7,7 @@ import ./player {
 import ./speaker { Speaker }
 import ./stray_presses { Positions }
 
-with test_tabs, Speaker = Earpiece {}, Positions = NoLayout {}, Display = NoLayout {}
+with test_tabs, Speaker = Earpiece {}, Positions = NoLayout {}, Viewport = NoLayout {}
 
 const near_miss = `{"turn":50,"power":64}`
 const starred = `{"bests":[{"number":1,"percent":100,"has_star":true}]}`

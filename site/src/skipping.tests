@@ -1,6 +1,6 @@
 // Skipping the wait for the player's ball.
 import test_tabs { BrowserTab, css, role, wait }
-import ./display { Display }
+import ./in_view { Viewport }
 import ./player {
   Earpiece, NoLayout, aim_at, best_by_title, entry, heard, is_ball_home, noted_aims, noted_scores,
   open_courtyard, origin, shown_aim, shown_result, throw_at,
@@ -8,7 +8,7 @@ import ./player {
 import ./speaker { Speaker }
 import ./stray_presses { Positions }
 
-with test_tabs, Speaker = Earpiece {}, Positions = NoLayout {}, Display = NoLayout {}
+with test_tabs, Speaker = Earpiece {}, Positions = NoLayout {}, Viewport = NoLayout {}
 
 fn launch(tab: BrowserTab, turn: Int, power: Int) {
   aim_at(tab, turn, power)

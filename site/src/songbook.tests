@@ -1,12 +1,12 @@
 import test_tabs { BrowserTab, css, open_tab, wait }
-import ./display { Display }
+import ./in_view { Viewport }
 import ./player {
   Earpiece, NoLayout, aim_at, best_by_title, bests, heard, origin, shown_aim, throw_at,
 }
 import ./speaker { Speaker }
 import ./stray_presses { Positions }
 
-with test_tabs, Speaker = Earpiece {}, Positions = NoLayout {}, Display = NoLayout {}
+with test_tabs, Speaker = Earpiece {}, Positions = NoLayout {}, Viewport = NoLayout {}
 
 fn heading(tab: BrowserTab) -> Text { tab.texts(css(".phrase .eyebrow, .phrase h2")).join(": ") }
 

@@ -1,10 +1,10 @@
 // Which notes reach the speaker, and which railings ring. test/sound.mjs listens to the result.
 import test_tabs { css, open_tab, wait }
-import ./display { Display }
+import ./in_view { Viewport }
 import ./player { Earpiece, NoLayout, aim_at, heard, is_ball_home, throw_at }
 import ./stray_presses { Positions }
 
-with test_tabs, Speaker = Earpiece {}, Positions = NoLayout {}, Display = NoLayout {}
+with test_tabs, Speaker = Earpiece {}, Positions = NoLayout {}, Viewport = NoLayout {}
 
 test "Listen plays the phrase in its rhythm, and lights each note and its railing" {
   tab = open_tab("/")

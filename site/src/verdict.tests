@@ -1,10 +1,10 @@
 import test_tabs { BrowserTab, css, open_tab, wait }
-import ./display { Display }
+import ./in_view { Viewport }
 import ./player { Earpiece, NoLayout, throw_at }
 import ./speaker { Speaker }
 import ./stray_presses { Positions }
 
-with test_tabs, Speaker = Earpiece {}, Positions = NoLayout {}, Display = NoLayout {}
+with test_tabs, Speaker = Earpiece {}, Positions = NoLayout {}, Viewport = NoLayout {}
 
 // The tune, the notes that were struck, their marks, and the summary.
 fn rows(tab: BrowserTab) -> List<Text> {

@@ -1,6 +1,6 @@
-// A browser scrolls back when a page gets too short for where it's scrolled to. A throw can shorten
-// the result and the notebook, so the page keeps blank room at its foot for as long as that's in
-// view.
+// Keeps the courtyard and Throw still as a ball leaves and lands. A throw can shorten the result
+// and the notebook, and a browser scrolls back when a page gets too short for where it's scrolled
+// to. So the page keeps blank room at its foot, for as long as that's in view.
 import browser
 
 // The page can be scrolled at least this far, however little is on it.
