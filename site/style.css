@@ -14,6 +14,9 @@
   --memory: #8fc1ff;
   --iron: #1d1a2b;
 
+  /* skipping.css makes Skip this wide, and the messages below leave room for it. */
+  --skip-width: 5.5rem;
+
   /* in_view.stet keeps these up to date. */
   --zoom: 1;
   --view-left: 0px;
@@ -80,7 +83,7 @@ dialog header { display: flex; align-items: center; justify-content: space-betwe
    to its right. Stet's own notices, at the window's foot, always do. Like Skip, they all stay in view
    at their usual size. After a win there's no Skip, and it's Next courtyard that needs the room. */
 .zoomed-or-past-header:not(:has(.next)) .toasts, #notices {
-  --past-skip: calc(max(var(--lane-left), var(--view-left)) + 6rem / var(--zoom));
+  --past-skip: calc(max(var(--lane-left), var(--view-left)) + (var(--skip-width) + 0.5rem) / var(--zoom));
   max-width: calc(100% - (var(--past-skip) - var(--view-left)) * var(--zoom) - 0.25rem);
   margin: 0;
   scale: calc(1 / var(--zoom));

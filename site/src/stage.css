@@ -2,6 +2,11 @@
 .stage {
   /* The tallest railing, as far back as it can stand, stops just short of this much of the top. */
   --above-railings: 13cqw;
+
+  /* Skip and Next courtyard sit in the top corners, and are never tall enough to reach a railing. */
+  --corner-inset: 1.2cqw;
+  --corner-button-height: min(2.75rem, var(--above-railings) - var(--corner-inset));
+
   justify-self: center;
   width: min(100%, (100svh - 3rem) * 1100 / 730);
   container-type: inline-size;
@@ -22,9 +27,9 @@
 
 .next {
   position: absolute;
-  top: 1.2cqw;
-  right: 1.2cqw;
-  height: min(2.75rem, var(--above-railings) - 1.2cqw);
+  top: var(--corner-inset);
+  right: var(--corner-inset);
+  height: var(--corner-button-height);
   min-height: 0;
   padding-block: 0;
   box-shadow: 0 4px 18px #0008;
@@ -34,8 +39,8 @@
 
 .replaying {
   position: absolute;
-  top: 1.2cqw;
-  left: 1.2cqw;
+  top: var(--corner-inset);
+  left: var(--corner-inset);
   display: flex;
   align-items: center;
   gap: 0.4rem;
