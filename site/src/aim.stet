@@ -14,6 +14,13 @@ pub Aim is Json
 
 pub fn Aim.degrees(self) -> F64 { F64(@turn) / 2.0 }
 
+// Gives text such as "28.5° right".
+pub fn Aim.direction_in_words(self) -> Text {
+  if @turn == 0 { return "straight" }
+  side = if @turn < 0 { "left" } else { "right" }
+  "{@degrees().abs().to_fixed(1)}° {side}"
+}
+
 // In centimeters a second.
 pub fn Aim.velocity(self) -> Point { bearing(@degrees()) * (300.0 + 3.0 * F64(@power)) }
 

@@ -6,7 +6,7 @@ import ./controls { Controls }
 import ./dragging
 import ./entries { Entries }
 import ./game
-import ./help { Help }
+import ./how_to_play { HowToPlay }
 import ./in_view { BrowserViewport, Viewport }
 import ./keeping_still { Footing }
 import ./keys
@@ -46,7 +46,7 @@ claim never uses Notebook.add except [game.pass_time]
 
 view Page() {
   var shows_songbook = false
-  var shows_help = false
+  var shows_how_to_play = false
 
   <main
     class="dark"
@@ -62,7 +62,7 @@ view Page() {
         class="icon ghost"
         aria-label="How to play"
         data-tip="How to play"
-        on.click={@shows_help = true}
+        on.click={@shows_how_to_play = true}
       >
         <Icon name={icons.circle_question_mark}/>
       </button>
@@ -75,7 +75,7 @@ view Page() {
     </aside>
     <Entries/>
     if @shows_songbook { <Songbook on.close={@shows_songbook = false}/> }
-    if @shows_help { <Help on.close={@shows_help = false}/> }
+    if @shows_how_to_play { <HowToPlay on.close={@shows_how_to_play = false}/> }
     <Footing/>
     <ToastList/>
     <Tooltips/>

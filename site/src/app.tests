@@ -28,7 +28,7 @@ test "the welcome plays the tune, and then stays away" {
   expect heard() == [:e, :d, :c] and not tab.is_visible("Hear the tune")
 }
 
-test "keys don't reach the courtyard while the help is open" {
+test "keys don't reach the courtyard while How to play is open" {
   tab = open_tab("/")
   tab.click("How to play")
   tab.press("t")
@@ -38,14 +38,14 @@ test "keys don't reach the courtyard while the help is open" {
   expect tab.count(css(".trail")) == 1
 }
 
-test "the help explains the notebook, and lists its keys" {
+test "How to play explains the notebook, and lists its keys" {
   tab = open_tab("/")
   tab.click("How to play")
   expect tab.has_text(css("dialog"), "The notebook holds eight throws")
   expect tab.texts(css("dialog dt"))[8..] == ["Choose the best", "Replay"]
 }
 
-test "the help explains Skip, and lists its key" {
+test "How to play explains Skip, and lists its key" {
   tab = open_tab("/")
   tab.click("How to play")
   expect tab.has_text(css("dialog"), "Skip or S lands it at once")

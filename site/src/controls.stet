@@ -9,7 +9,7 @@ pub view Controls() {
   <section class="panel" aria-label="Your aim">
     <Vane gale={game.yard.gale}/>
     <div class="dial">
-      <label for="direction">"Direction" <b>{direction(game.aimed)}</b></label>
+      <label for="direction">"Direction" <b>{game.aimed.direction_in_words()}</b></label>
       <button class="icon ghost" aria-label="Aim left" on.click={game.nudge(turn: -1)}>
         <Icon name={icons.chevron_left}/>
       </button>
@@ -18,7 +18,7 @@ pub view Controls() {
         id="direction"
         type="range"
         aria-label="Direction"
-        aria-valuetext={direction(game.aimed)}
+        aria-valuetext={game.aimed.direction_in_words()}
         min={-widest_turn}
         max={widest_turn}
         value={game.aimed.turn}
@@ -59,10 +59,4 @@ pub view Controls() {
 // On a slider, the arrow keys move that slider.
 fn keep_arrows(event: KeyEvent) {
   if event.key.starts_with("Arrow") { event.stop_propagation() }
-}
-
-pub fn direction(aimed: Aim) -> Text {
-  if aimed.turn == 0 { return "straight" }
-  side = if aimed.turn < 0 { "left" } else { "right" }
-  "{aimed.degrees().abs().to_fixed(1)}° {side}"
 }

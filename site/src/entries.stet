@@ -1,6 +1,5 @@
 // The panel that lists this courtyard's notebook.
 import icons { Icon }
-import ./controls { direction }
 import ./game
 import ./pinning
 import ./round { Attempt }
@@ -23,7 +22,8 @@ pub view Entries() {
 }
 
 view Entry(entry: Attempt) {
-  live name = "{direction(entry.aimed)} at power {entry.aimed.power}"
+  live direction = entry.aimed.direction_in_words()
+  live name = "{@direction} at power {entry.aimed.power}"
   live notes = if entry.flown.strikes.is_empty() {
     "no notes"
   } else {
@@ -42,7 +42,7 @@ view Entry(entry: Attempt) {
       aria-disabled={game.is_throwing}
       on.click={game.choose(entry.aimed)}
     >
-      <span class="aimed"><b>{direction(entry.aimed)}</b>" at "<b>"{entry.aimed.power}"</b></span>
+      <span class="aimed"><b>{@direction}</b>" at "<b>"{entry.aimed.power}"</b></span>
       <b class="share">"{entry.score.percent}%"</b>
       <span class="played">
         for i, strike in entry.flown.strikes key i {

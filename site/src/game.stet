@@ -36,6 +36,8 @@ pub live chosen = if @outcome?.source == :notebook { @outcome?.aimed } else { no
 
 live book = saves.notebook_of(@level.number)
 pub live pins = @book.pins
+
+// An entry is a throw in the notebook, made again from the aim that was noted.
 pub live entries = @book.aims.map(aimed => round.recall(@level, aimed))
 
 pub live best_entry =
@@ -101,7 +103,8 @@ pub fn take_hint() {
   saves.remember_help(@level.number)
 }
 
-pub fn choose(entry: Aim) {
+// Goes back to the entry that has this aim.
+pub fn choose(noted: Aim) {
   claim never uses Speaker
   claim saves.remember_help never called
 
@@ -109,8 +112,8 @@ pub fn choose(entry: Aim) {
 
   // The rest of a drag would move the aim again, or throw.
   dragging.cancel()
-  @aimed = entry
-  @visit.choose(entry)
+  @aimed = noted
+  @visit.choose(noted)
   in_view.show_chosen_entry()
 }
 

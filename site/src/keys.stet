@@ -1,4 +1,4 @@
-// The keyboard's commands. The help lists them from here too.
+// The keyboard's commands. How to play lists them from here too.
 import widgets/shortcuts { Command, Listener }
 import ./game
 import ./in_view

@@ -1,5 +1,5 @@
-// The throws that are remembered in one courtyard. An aim always makes the same throw there, so an
-// entry is only its aim, and the rest is worked out again from that.
+// The throws that are remembered in one courtyard. An aim always makes the same throw there, so
+// only an entry's aim is kept, and the rest is worked out again from that.
 import json { Json }
 import ./aim { Aim }
 import ./scoring { Percent }

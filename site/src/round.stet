@@ -163,18 +163,18 @@ pub fn Round.watch(edit self) {
 }
 
 // Shows an entry's result at once, and stops anything that's playing, except the player's own ball.
-pub fn Round.choose(edit self, entry: Aim) {
+pub fn Round.choose(edit self, aimed: Aim) {
   claim if old @is_throwing() {
     identical(self, old self)
   } else {
-    @latest?.aimed == entry
+    @latest?.aimed == aimed
       and @latest?.source == :notebook
       and identical(self, Round { ..old self, playing: none, latest: @latest })
   }
 
   if @is_throwing() { return }
   @playing = none
-  @latest = recall(@level, entry)
+  @latest = recall(@level, aimed)
 }
 
 // Plays the throw whose result is showing, if there is one. It isn't scored again.

@@ -26,7 +26,7 @@ pub view Songbook(on.close) {
     </header>
     <div class="tunes">
       for i, tune in tunes.songbook key i {
-        <Entry number={i + 1} tune={tune} on.choose={choose(i + 1)}/>
+        <TuneButton number={i + 1} tune={tune} on.choose={choose(i + 1)}/>
       }
     </div>
     <footer>
@@ -36,7 +36,7 @@ pub view Songbook(on.close) {
   </Dialog>
 }
 
-view Entry(number: Number, tune: Tune, on.choose) {
+view TuneButton(number: Number, tune: Tune, on.choose) {
   <button class="plain tune" aria-current={number == game.level.number} on.click={on.choose()}>
     <strong>"{number}. {tune.title}"</strong>
     <span class="contour">

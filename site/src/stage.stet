@@ -4,7 +4,6 @@ import icons { Icon }
 import ./address
 import ./dragging
 import ./game
-import ./help { Welcome }
 import ./ironwork { Ironwork, Shadow, Silhouette }
 import ./levels
 import ./marks { Arrow, Arrowhead, Ball, BestPath, Chalk, ChalkCrosses, Spots, Trail }
@@ -14,6 +13,7 @@ import ./skipping { Skip }
 import ./sounding
 import ./stray_presses
 import ./weather { Leaves }
+import ./welcome { Welcome }
 
 pub view Stage() {
   <div class="stage">

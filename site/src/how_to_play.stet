@@ -1,25 +1,11 @@
-// What a new player is told.
+// The dialog that explains the game, and lists its keys.
 import icons { Icon }
 import widgets/dialog { Dialog }
 import widgets/shortcuts
-import ./game
 import ./keys
 
-// A browser won't play the tune until something is pressed, so this asks for that press.
-pub view Welcome() {
-  <div class="welcome">
-    <p>
-      <strong>"One ball. Make its ricochets play the tune."</strong>
-      " Drag in the courtyard to aim, allow for the gale, and let go."
-    </p>
-    <button class="primary" on.click={game.listen()}>
-      <Icon name={icons.volume_2}/>"Hear the tune"
-    </button>
-  </div>
-}
-
-pub view Help(on.close) {
-  <Dialog class="help" aria-label="How to play" on.close={on.close()}>
+pub view HowToPlay(on.close) {
+  <Dialog class="how-to-play" aria-label="How to play" on.close={on.close()}>
     <header>
       <h2>"How to play"</h2>
       <button class="icon ghost" aria-label="Close" on.click={on.close()}>

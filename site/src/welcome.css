@@ -20,8 +20,3 @@
   .welcome button { width: 4.6rem; padding: 0.2rem; font-size: 0.75rem; line-height: 1.1; white-space: normal }
   .welcome :global(svg) { display: none }
 }
-
-.help { width: 36rem }
-.help p { margin: 0 0 0.8rem }
-.help :global(dl) { display: grid; grid-template-columns: 1fr 1fr; column-gap: 2rem }
-.help strong { color: var(--lamp) }
