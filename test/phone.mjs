@@ -24,7 +24,6 @@ export async function openPhone(yard, width, height, prelude = "") {
   const phone = {
     run: tab.run,
     close: tab.close,
-    screenshot: tab.screenshot,
     slow: (rate) => tab.send("Emulation.setCPUThrottlingRate", { rate }),
     zoom: (pageScaleFactor) => tab.send("Emulation.setPageScaleFactor", { pageScaleFactor }),
 

@@ -24,7 +24,6 @@ pub fn score(phrase: [Note], struck: [Note]) -> Score {
   // Older saves hold scores that were worked out this way, and the same throw never gets less.
   claim result.percent >= 100 * (longest - result.edits) / longest by {
     fewest_edits.columns_hold_the_notes(result.columns)
-    edits_cost_less_among_more_places(result.edits, longest, result.columns.size)
   }
 
   // A right note earns something, unless its share rounds down to nothing.
@@ -35,11 +34,6 @@ pub fn score(phrase: [Note], struck: [Note]) -> Score {
   columns = line_up(phrase, struck)
   edits = count_edits(columns)
   Score { columns, edits, percent: 100 * (columns.size - edits) / columns.size }
-}
-
-proof fn edits_cost_less_among_more_places(edits: Int, fewer: Int, more: Int) {
-  require 0 <= edits <= fewer <= more and fewer > 0
-  claim 100 * (more - edits) / more >= 100 * (fewer - edits) / fewer
 }
 
 // Wherever a stray note falls, it's the only edit, and every note of the phrase is still right.
