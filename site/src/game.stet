@@ -77,9 +77,7 @@ pub fn listen() {
 
 pub fn watch() {
   claim Speaker.wake called and Round.watch called
-  claim if @visit.playing?.activity == :watching {
-    saves.remember_help(number: @level.number) called
-  }
+  claim if @visit.playing?.activity == :watching { saves.remember_help called }
 
   Speaker.wake()
   @visit.watch()
@@ -97,7 +95,7 @@ pub fn skip() {
 }
 
 pub fn take_hint() {
-  claim saves.remember_help(number: @level.number) called
+  claim saves.remember_help called
 
   @visit.take_hint()
   saves.remember_help(@level.number)
