@@ -1,4 +1,5 @@
 import test_tabs { css, open_blank_tab, open_tab, wait }
+import ./known_aims { win_in_10 }
 import ./player { Earpiece, TestClock, heard, throw_at }
 
 with test_tabs, Speaker = Earpiece {}, Timing = TestClock {}
@@ -57,7 +58,7 @@ test "the longest tune and its result fit a phone" {
   tab = open_tab("/?yard=10")
   tab.resize(360, 740)
   tab.set_frame_rate(10)
-  throw_at(tab, 132, 55)
+  throw_at(tab, win_in_10)
   expect tab.count(css(".struck")) == 7 and not tab.overflows_horizontally(css("html"))
 }
 

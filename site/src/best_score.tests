@@ -1,6 +1,7 @@
-import test_tabs { css, open_tab, wait }
+import test_tabs { open_tab, wait }
 import ./in_view { Viewport }
-import ./player { Earpiece, NoLayout, aim_at, best_by_title, bests, heard, throw_at }
+import ./known_aims { half_right_in_13, straight, win_in_13 }
+import ./player { Earpiece, NoLayout, best_by_title, bests, heard, launch, pick_tune, throw_at }
 import ./speaker { Speaker }
 import ./stray_presses { Positions }
 
@@ -8,15 +9,14 @@ with test_tabs, Speaker = Earpiece {}, Positions = NoLayout {}, Viewport = NoLay
 
 test "a made-up tune's best score shows by its title once a ball has landed, and stays" {
   tab = open_tab("/?yard=13")
-  aim_at(tab, -20, 82)
-  tab.click("Throw")
+  launch(tab, half_right_in_13)
   wait(1s)
   expect best_by_title(tab).is_empty()
   wait(8s)
   expect heard() == [:high_d, :a] and best_by_title(tab) == ["50%"]
-  throw_at(tab, -25, 82)
+  throw_at(tab, win_in_13)
   expect best_by_title(tab) == ["★ 100%"]
-  throw_at(tab, 0, 50)
+  throw_at(tab, straight)
   expect best_by_title(tab) == ["★ 100%"]
   tab.reload()
   expect best_by_title(tab) == ["★ 100%"]
@@ -24,10 +24,9 @@ test "a made-up tune's best score shows by its title once a ball has landed, and
 
 test "a best score of nothing shows too, and only in its own courtyard" {
   tab = open_tab("/")
-  throw_at(tab, 0, 50)
+  throw_at(tab, straight)
   expect best_by_title(tab) == ["0%"] and bests(tab) == ["0%"]
-  tab.click("Songbook")
-  tab.click(css(".tune:nth-child(4)"))
+  pick_tune(tab, 4)
   expect best_by_title(tab).is_empty()
   tab.back()
   expect best_by_title(tab) == ["0%"]

@@ -1,6 +1,7 @@
 import test_tabs { css, open_tab, wait }
 import ./in_view { Viewport }
-import ./player { Earpiece, NoLayout, aim_at, is_ball_home, shown_aim }
+import ./known_aims { win }
+import ./player { Earpiece, NoLayout, aim_at, is_ball_home, launch, shown_aim }
 import ./speaker { Speaker }
 import ./stray_presses { Positions }
 
@@ -12,7 +13,7 @@ test "the sliders and their buttons set the aim, and stop at its limits" {
   tab.click("Aim left")
   tab.click("Softer")
   expect shown_aim(tab) == ["0.5° left", "49"]
-  aim_at(tab, 169, 99)
+  aim_at(tab, Aim { turn: 169, power: 99 })
   for _ in 0..2 {
     tab.click("Aim right")
     tab.click("Harder")
@@ -22,7 +23,7 @@ test "the sliders and their buttons set the aim, and stop at its limits" {
 
 test "the arrow shows the aim" {
   tab = open_tab("/")
-  aim_at(tab, 60, 100)
+  aim_at(tab, Aim { turn: 60, power: 100 })
 
   // 260 cm at 30 degrees is 130 across and 225.2 ahead, which is squashed to 166.6.
   expect tab.attribute(css(".shaft"), "d") == "M550.0,656.4 L680.0,489.8"
@@ -30,7 +31,7 @@ test "the arrow shows the aim" {
 
 test "a thrown ball leaves a trail that numbers its strikes, and then comes back" {
   tab = open_tab("/")
-  aim_at(tab, 57, 64)
+  aim_at(tab, win)
   expect is_ball_home(tab) and tab.count(css(".trail")) == 0
   tab.click("Throw")
   wait(800ms)
@@ -46,8 +47,7 @@ test "a thrown ball leaves a trail that numbers its strikes, and then comes back
 test "the ball is drawn behind a railing that it's behind" {
   tab = open_tab("/")
   expect tab.count(css(".ball + .railing")) == 0
-  aim_at(tab, 57, 64)
-  tab.click("Throw")
+  launch(tab, win)
   wait(1100ms)
   expect tab.texts(css(".ball + .railing")) == ["D"]
 }

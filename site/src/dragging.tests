@@ -1,5 +1,8 @@
 import test_tabs { BrowserTab, css, open_tab, wait }
-import ./player { Earpiece, TestClock, aim_at, heard, open_touch_screen, shown_aim }
+import ./known_aims { drifter, win }
+import ./player {
+  Earpiece, TestClock, aim_at, heard, open_touch_screen, pick_tune, shown_aim, tune_button,
+}
 import ./speaker { Speaker }
 import ./stray_presses { Timing }
 
@@ -66,7 +69,7 @@ test "a double press on anything that covers the courtyard doesn't reach it, but
   tab = open_tab("/")
   tab.resize(1700, 1000)
   tab.set_frame_rate(10)
-  aim_at(tab, 57, 64)
+  aim_at(tab, win)
   (opener, cover) = each(
     ("Hint", "Hear the tune"),
     ("Throw", "Next courtyard"),
@@ -109,7 +112,7 @@ test "an interrupted touch doesn't throw" {
 
 test "a second finger calls a drag off, whichever is lifted first" {
   tab = open_touch_screen(1, 390, 844)
-  aim_at(tab, 26, 8)
+  aim_at(tab, drifter)
   tab.finger_down(yard, 700.0, 400.0)
   tab.finger_move(yard, 550.0, 200.0)
   expect shown_aim(tab) == ["straight", "100"]
@@ -122,7 +125,7 @@ test "a second finger calls a drag off, whichever is lifted first" {
 test "wherever two fingers land, and however they move and lift, they neither throw nor aim" {
   set_time_limit(120s)
   tab = open_touch_screen(1, 390, 844)
-  aim_at(tab, 26, 8)
+  aim_at(tab, drifter)
   places = [(yard, 400.0), ("Direction", 8.0), ("Power", 8.0), ("Throw", 20.0), (css("h1"), 9.0)]
   first = each(0..places.size)
   for second in 0..places.size {
@@ -159,8 +162,7 @@ test "wherever two fingers land, and however they move and lift, they neither th
 test "going Back calls a drag off" {
   tab = open_tab("/")
   tab.set_frame_rate(10)
-  tab.click("Songbook")
-  tab.click(css(".tune:nth-child(4)"))
+  pick_tune(tab, 4)
   tab.type("Power", "80")
   tab.point_at(yard, 640.0, 540.0)
   tab.pointer_down()
@@ -176,9 +178,8 @@ test "whatever is dragged, and however a courtyard is left, the rest of the drag
   set_time_limit(120s)
   tab = open_tab("/")
   tab.set_frame_rate(10)
-  tab.click("Songbook")
-  tab.click(css(".tune:nth-child(4)"))
-  aim_at(tab, 20, 80)
+  pick_tune(tab, 4)
+  aim_at(tab, Aim { turn: 20, power: 80 })
   (held, y) = each((yard, 400.0), ("Direction", 8.0), ("Power", 8.0))
   tab.point_at(held, 30.0, y)
   tab.pointer_down()
@@ -191,7 +192,7 @@ test "whatever is dragged, and however a courtyard is left, the rest of the drag
     }
     else => {
       tab.press_in("Songbook", "enter")
-      tab.press_in(css(".tune:nth-child(2)"), "enter")
+      tab.press_in(tune_button(2), "enter")
     }
   }
 

@@ -1,8 +1,10 @@
 import test_tabs { BrowserTab, css, wait }
+import ./aim { Aim }
 import ./in_view { Viewport }
+import ./known_aims { near_miss, only_d, only_e, straight, win }
 import ./player {
-  Earpiece, NoLayout, aim_at, best_by_title, best_noted, is_ball_home, noted_aims, noted_scores,
-  open_courtyard, pinned, shown_aim, throw_at, throw_near_miss, throw_win,
+  Earpiece, NoLayout, aim_at, best_by_title, best_noted, is_ball_home, launch, noted_aims,
+  noted_scores, open_courtyard, pick_tune, pinned, shown_aim, throw_at, tune_button,
 }
 import ./speaker { Speaker }
 import ./stray_presses { Positions }
@@ -16,19 +18,18 @@ fn says_its_purpose(tab: BrowserTab) -> Bool {
 test "each aim is noted once, newest first, and is still there after a reload" {
   tab = open_courtyard(1)
   expect says_its_purpose(tab)
-  throw_near_miss(tab)
-  throw_at(tab, 0, 50)
-  throw_at(tab, 40, 50)
+  throw_at(tab, near_miss)
+  throw_at(tab, straight)
+  throw_at(tab, only_e)
   expect noted_aims(tab) == ["20.0° right at 50", "straight at 50", "25.0° right at 64"]
   expect tab.texts(css(".played")) == ["E", "No notes", "E D C E"] and not says_its_purpose(tab)
   expect noted_scores(tab) == "33% 0% 75%" and best_noted(tab) == ["25.0° right at 64"]
-  throw_near_miss(tab)
+  throw_at(tab, near_miss)
   expect noted_scores(tab) == "75% 33% 0%"
   tab.reload()
   expect noted_scores(tab) == "75% 33% 0%" and best_noted(tab) == ["25.0° right at 64"]
   expect shown_aim(tab) == ["straight", "50"] and tab.count(css(".percent, .trail")) == 0
-  tab.click("Songbook")
-  tab.click(css(".tune:nth-child(2)"))
+  pick_tune(tab, 2)
   expect noted_aims(tab).is_empty() and says_its_purpose(tab)
   tab.back()
   expect noted_scores(tab) == "75% 33% 0%"
@@ -36,11 +37,11 @@ test "each aim is noted once, newest first, and is still there after a reload" {
 
 test "of equal scores, the newest is the best" {
   tab = open_courtyard(1)
-  throw_at(tab, 40, 50)
-  throw_at(tab, 140, 50)
+  throw_at(tab, only_e)
+  throw_at(tab, only_d)
   expect tab.texts(css(".played")) == ["D", "E"] and best_noted(tab) == ["70.0° right at 50"]
-  throw_at(tab, 40, 50)
-  throw_at(tab, 0, 50)
+  throw_at(tab, only_e)
+  throw_at(tab, straight)
   expect noted_scores(tab) == "0% 33% 33%" and best_noted(tab) == ["20.0° right at 50"]
 }
 
@@ -48,14 +49,12 @@ test "Listen, Show me and a throw that's left in the air add nothing" {
   tab = open_courtyard(1)
   tab.click(each("Listen", "Show me"))
   wait(9s)
-  aim_at(tab, 57, 64)
-  tab.click("Throw")
+  launch(tab, win)
   wait(1s)
   if each(true, false) {
     tab.reload()
   } else {
-    tab.click("Songbook")
-    tab.click(css(".tune:nth-child(2)"))
+    pick_tune(tab, 2)
     wait(9s)
     expect noted_aims(tab).is_empty()
     tab.back()
@@ -67,9 +66,8 @@ test "Listen, Show me and a throw that's left in the air add nothing" {
 
 test "the aim that's noted is the one that was thrown, wherever the arrow has gone since" {
   tab = open_courtyard(1)
-  aim_at(tab, 50, 64)
-  tab.click("Throw")
-  aim_at(tab, 0, 10)
+  launch(tab, near_miss)
+  aim_at(tab, Aim { turn: 0, power: 10 })
   wait(9s)
   expect noted_aims(tab) == ["25.0° right at 64"]
 }
@@ -81,16 +79,15 @@ fn points_of(tab: BrowserTab, line: Str) -> Text {
 test "the best entry's path stays on the ground until another is best, and only in its courtyard" {
   tab = open_courtyard(1)
   expect tab.count(css(".best-path")) == 0
-  throw_near_miss(tab)
-  near_miss = points_of(tab, ".trail")
-  throw_at(tab, 40, 50)
-  expect points_of(tab, ".best-path") == near_miss and points_of(tab, ".trail") != near_miss
+  throw_at(tab, near_miss)
+  first_path = points_of(tab, ".trail")
+  throw_at(tab, only_e)
+  expect points_of(tab, ".best-path") == first_path and points_of(tab, ".trail") != first_path
   tab.reload()
-  expect points_of(tab, ".best-path") == near_miss
-  aim_at(tab, 57, 64)
-  tab.click("Throw")
+  expect points_of(tab, ".best-path") == first_path
+  launch(tab, win)
   wait(1s)
-  expect points_of(tab, ".best-path") == near_miss
+  expect points_of(tab, ".best-path") == first_path
   wait(8s)
   expect points_of(tab, ".best-path") == points_of(tab, ".trail")
   tab.click("Next courtyard")
@@ -106,12 +103,15 @@ fn to_the_left(degrees: [Int]) -> List<Text> { degrees.map(angle => "{angle}.0°
 test "a full notebook keeps its best and its pins, and a fourth pin is refused" {
   set_time_limit(120s)
   tab = open_courtyard(1)
-  throw_near_miss(tab)
-  throw_at(tab, -40, 50)
+  throw_at(tab, near_miss)
+  throw_at(tab, Aim { turn: -40, power: 50 })
   tab.click("Pin 20.0° left at power 50")
-  for degrees in [80, 70, 60, 50, 40, 30, 10] { throw_at(tab, -2 * degrees, 50) }
+  for degrees in [80, 70, 60, 50, 40, 30, 10] {
+    throw_at(tab, Aim { turn: -2 * degrees, power: 50 })
+  }
+
   expect noted_aims(tab) == to_the_left([10, 30, 40, 50, 60, 70, 20]) + ["25.0° right at 64"]
-  throw_win(tab)
+  throw_at(tab, win)
   expect noted_aims(tab) == ["28.5° right at 64"] + to_the_left([10, 30, 40, 50, 60, 70, 20])
   expect best_noted(tab) == ["28.5° right at 64"]
 
@@ -130,9 +130,8 @@ test "a full notebook keeps its best and its pins, and a fourth pin is refused" 
 
 test "an entry can be pinned while a ball is in the air, and the ball flies on" {
   tab = open_courtyard(1)
-  throw_near_miss(tab)
-  aim_at(tab, 57, 64)
-  tab.click("Throw")
+  throw_at(tab, near_miss)
+  launch(tab, win)
   wait(700ms)
   tab.click("Pin 25.0° right at power 64")
   expect pinned(tab) == ["25.0° right at 64"] and not is_ball_home(tab)
@@ -143,11 +142,11 @@ test "an entry can be pinned while a ball is in the air, and the ball flies on" 
 
 test "the refusal of a fourth pin goes with its courtyard, and the three pins stay" {
   tab = open_courtyard(1)
-  for degrees in [13, 12, 11, 10] { throw_at(tab, 2 * degrees, 8) }
+  for degrees in [13, 12, 11, 10] { throw_at(tab, Aim { turn: 2 * degrees, power: 8 }) }
   for degrees in [13, 12, 11, 10] { tab.click("Pin {degrees}.0° right at power 8") }
   tab.click("Songbook")
   expect tab.count(css(".toast")) == 1
-  tab.click(css(".tune:nth-child(2)"))
+  tab.click(tune_button(2))
   wait(500ms)
   expect tab.count(css(".toast")) == 0
   tab.back()
@@ -156,13 +155,13 @@ test "the refusal of a fourth pin goes with its courtyard, and the three pins st
 
 test "two tabs share one notebook, and an aim that's thrown again keeps its pin" {
   (first, second) = (open_courtyard(1), open_courtyard(1))
-  throw_near_miss(first)
-  throw_at(second, 0, 50)
-  throw_at(first, 40, 50)
+  throw_at(first, near_miss)
+  throw_at(second, straight)
+  throw_at(first, only_e)
   for tab in [first, second] { expect noted_scores(tab) == "33% 0% 75%" }
   second.click("Pin straight at power 50")
   expect pinned(first) == ["straight at 50"] and noted_scores(first) == "33% 0% 75%"
-  throw_at(first, 0, 50)
+  throw_at(first, straight)
   for tab in [first, second] {
     expect noted_scores(tab) == "0% 33% 75%" and pinned(tab) == ["straight at 50"]
   }

@@ -1,10 +1,12 @@
 // Choosing an entry from the notebook, and replaying a throw.
 import test_tabs { BrowserTab, css, wait }
+import ./aim { Aim }
 import ./in_view { Viewport }
+import ./known_aims { near_miss, only_d, only_e, straight, win }
 import ./notes { Note }
 import ./player {
-  Earpiece, NoLayout, aim_at, best_by_title, entry, heard, is_ball_home, noted_scores,
-  open_courtyard, origin, shown_aim, shown_result, throw_at, throw_near_miss, throw_win,
+  Earpiece, NoLayout, aim_at, best_by_title, entry, heard, is_ball_home, launch, noted_scores,
+  open_courtyard, origin, shown_aim, shown_result, throw_at, tune_button,
 }
 import ./speaker { Speaker }
 import ./stray_presses { Positions }
@@ -15,10 +17,10 @@ fn chosen(tab: BrowserTab) -> List<Text> { tab.texts(css(`.chosen [aria-current=
 
 test "choosing an entry sets the aim, and silently shows its result as it landed" {
   tab = open_courtyard(1)
-  throw_near_miss(tab)
+  throw_at(tab, near_miss)
   landed = shown_result(tab)
-  throw_at(tab, 0, 50)
-  throw_at(tab, 40, 50)
+  throw_at(tab, straight)
+  throw_at(tab, only_e)
   expect chosen(tab).is_empty()
   before = heard()
   tab.click("25.0° right at power 64: E D C E, 75%, best")
@@ -27,20 +29,20 @@ test "choosing an entry sets the aim, and silently shows its result as it landed
   expect origin(tab) == ["From the notebook"] and chosen(tab) == ["25.0° right at 64"]
   wait(9s)
   expect heard() == before and noted_scores(tab) == "33% 0% 75%"
-  throw_near_miss(tab)
+  throw_at(tab, near_miss)
   expect origin(tab) == ["Throw 4"] and chosen(tab).is_empty()
 }
 
 test "B chooses the best, which is the newest of equals" {
   tab = open_courtyard(1)
-  for turn in [40, 140, 40, 0] { throw_at(tab, turn, 50) }
+  for aimed in [only_e, only_d, only_e, straight] { throw_at(tab, aimed) }
   tab.type("Power", "10")
   tab.press("b")
   expect shown_aim(tab) == ["20.0° right", "50"] and chosen(tab) == ["20.0° right at 50"]
 }
 
 test "B does nothing in a courtyard whose notebook is empty" {
-  throw_near_miss(open_courtyard(1))
+  throw_at(open_courtyard(1), near_miss)
   tab = open_courtyard(2)
   tab.press("b")
   expect shown_aim(tab) == ["straight", "50"] and tab.count(css(".percent, .trail")) == 0
@@ -48,7 +50,7 @@ test "B does nothing in a courtyard whose notebook is empty" {
 
 test "a win that's chosen after a reload puts the welcome away, and leads on" {
   tab = open_courtyard(1)
-  throw_win(tab)
+  throw_at(tab, win)
   tab.reload()
   expect tab.is_visible("Hear the tune")
   tab.press_in(entry(1), each("enter", "space"))
@@ -58,8 +60,8 @@ test "a win that's chosen after a reload puts the welcome away, and leads on" {
 
 test "choosing calls off a drag of the arrow" {
   tab = open_courtyard(1)
-  throw_near_miss(tab)
-  aim_at(tab, 0, 10)
+  throw_at(tab, near_miss)
+  aim_at(tab, Aim { turn: 0, power: 10 })
   tab.point_at(css(".yard"), 30.0, 400.0)
   tab.pointer_down()
   tab.press("b")
@@ -77,10 +79,10 @@ fn looks_like_a_replay(tab: BrowserTab) -> Bool { tab.is_visible("Replaying") }
 
 test "a replay sounds just as its throw did, and changes nothing" {
   tab = open_courtyard(1)
-  throw_near_miss(tab)
+  throw_at(tab, near_miss)
   first_time = clangs()
-  throw_at(tab, 0, 50)
-  throw_at(tab, 40, 50)
+  throw_at(tab, straight)
+  throw_at(tab, only_e)
   tab.click(entry(3))
   tab.type("Power", "10")
   (before, shown) = (clangs(), shown_result(tab))
@@ -91,13 +93,13 @@ test "a replay sounds just as its throw did, and changes nothing" {
   expect first_time.size == 4 and clangs() == before + first_time
   expect shown_result(tab) == shown and origin(tab) == ["From the notebook"]
   expect shown_aim(tab) == ["25.0° right", "10"] and noted_scores(tab) == "33% 0% 75%"
-  throw_win(tab)
+  throw_at(tab, win)
   expect origin(tab) == ["Throw 4"] and best_by_title(tab) == ["★ 100%"]
 }
 
 test "R replays the last throw along its own path, with a ball that can't be taken for a real one" {
   tab = open_courtyard(1)
-  aim_at(tab, 50, 64)
+  aim_at(tab, near_miss)
   var places = List<Text?>()
   for key in ["t", "r"] {
     tab.press(key)
@@ -106,7 +108,7 @@ test "R replays the last throw along its own path, with a ball that can't be tak
     expect not is_ball_home(tab) and tab.count(css(".phantom")) == 0
     expect looks_like_a_replay(tab) == (key == "r")
     expect tab.count(css(".ball.replayed")) == if key == "r" { 1 } else { 0 }
-    aim_at(tab, -100, 20)
+    aim_at(tab, Aim { turn: -100, power: 20 })
     wait(9s)
   }
 
@@ -116,7 +118,7 @@ test "R replays the last throw along its own path, with a ball that can't be tak
 
 test "R does nothing while no result is showing" {
   tab = open_courtyard(1)
-  throw_near_miss(tab)
+  throw_at(tab, near_miss)
   tab.reload()
   tab.click("Listen")
   wait(800ms)
@@ -128,8 +130,8 @@ test "R does nothing while no result is showing" {
 
 test "a throw cuts a replay short, and neither a replay nor a choice cuts a throw short" {
   tab = open_courtyard(1)
-  throw_at(tab, 0, 50)
-  throw_near_miss(tab)
+  throw_at(tab, straight)
+  throw_at(tab, near_miss)
   tab.click("Replay")
   wait(1300ms)
   tab.click("Throw")
@@ -138,8 +140,7 @@ test "a throw cuts a replay short, and neither a replay nor a choice cuts a thro
   tab.press_in(entry(2), "enter")
   wait(9s)
   expect heard()[4..] == [:e, :d, :e, :d, :c, :e] and shown_aim(tab) == ["25.0° right", "64"]
-  aim_at(tab, 57, 64)
-  tab.click("Throw")
+  launch(tab, win)
   wait(1s)
   tab.reload()
   expect noted_scores(tab) == "75% 0%"
@@ -155,11 +156,11 @@ test "whatever else starts, or leaving, cuts a replay short" {
   )
 
   tab = open_courtyard(1)
-  throw_near_miss(tab)
+  throw_at(tab, near_miss)
   tab.click("Replay")
   wait(800ms)
   tab.click(press)
-  if press == "Songbook" { tab.click(css(".tune:nth-child(2)")) }
+  if press == "Songbook" { tab.click(tune_button(2)) }
   expect looks_like_a_replay(tab) == (press == "Replay")
   wait(9s)
   expect heard()[4] == :e and heard()[5..].map(note => note.label).join(" ") == then
@@ -167,7 +168,7 @@ test "whatever else starts, or leaving, cuts a replay short" {
 
 test "choosing and Replay cut Listen and Show me short" {
   tab = open_courtyard(1)
-  throw_at(tab, 140, 50)
+  throw_at(tab, only_d)
   tab.click(each("Listen", "Show me"))
   wait(800ms)
   key = each("b", "r")
@@ -178,7 +179,7 @@ test "choosing and Replay cut Listen and Show me short" {
 
 test "a pressed note can't pass for a strike in a replay" {
   tab = open_courtyard(1)
-  throw_at(tab, 40, 50)
+  throw_at(tab, only_e)
   tab.click("Replay")
   tab.click("Note 2, D")
   wait(9s)
@@ -190,7 +191,7 @@ test "a win that followed help earns no star when it's chosen and replayed" {
   tab.click("Show me")
   wait(9s)
   expect noted_scores(tab) == ""
-  throw_win(tab)
+  throw_at(tab, win)
   tab.reload()
   tab.click(entry(1))
   tab.click("Replay")
@@ -201,7 +202,7 @@ test "a win that followed help earns no star when it's chosen and replayed" {
 
 test "choosing and replaying save nothing, even where the score has been cleared" {
   tab = open_courtyard(1)
-  throw_win(tab)
+  throw_at(tab, win)
   tab.store(:local, "progress", none)
   if each(true, false) { tab.press("b") }
   tab.press("r")
@@ -211,7 +212,7 @@ test "choosing and replaying save nothing, even where the score has been cleared
 
 test "a chosen entry that another tab pushes out can still be replayed" {
   tab = open_courtyard(1)
-  throw_at(tab, 40, 50)
+  throw_at(tab, only_e)
   tab.press("b")
   tab.store(:local, "notebooks", `{"notebooks":{"1":{"aims":[{"turn":57,"power":64}],"pins":[]}}}`)
   tab.click("Replay")

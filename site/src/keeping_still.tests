@@ -1,6 +1,8 @@
 // The courtyard and Throw stay where they are as a ball leaves and lands.
 import random
 import test_tabs { BoundingBox, BrowserTab, css, wait }
+import ./aim { Aim }
+import ./known_aims { thirteen_notes_in_4 }
 import ./player { Earpiece, TestClock, aim_at, open_touch_screen, throw_at }
 import ./speaker { Speaker }
 import ./stray_presses { Timing }
@@ -16,9 +18,9 @@ test "at the foot of the page, nothing moves for a shorter result or a longer on
   (width, height) = each((320, 640), (390, 844))
   is_skipped = each(false, true)
   tab = open_touch_screen(4, width, height)
-  throw_at(tab, 7, 47)
-  for (turn, power, notes) in [(0, 1, 1), (7, 47, 13)] {
-    aim_at(tab, turn, power)
+  throw_at(tab, thirteen_notes_in_4)
+  for (aimed, notes) in [(Aim { turn: 0, power: 1 }, 1), (thirteen_notes_in_4, 13)] {
+    aim_at(tab, aimed)
     scroll(tab, 2000.0)
     before = places(tab)
     tab.tap("Throw")
@@ -45,7 +47,7 @@ test "however the page is scrolled, no throw moves anything as it leaves or land
   tab.click("Hear the tune")
   var rng = random.new(width)
   for (turn, power) in aims {
-    aim_at(tab, turn, power)
+    aim_at(tab, Aim { turn, power })
     for key in ["t", "s"] {
       scroll(tab, 2000.0)
       if rng.below(2) == 0 { scroll(tab, -F64(1 + rng.below(400))) }

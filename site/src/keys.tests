@@ -1,5 +1,5 @@
 import test_tabs { BrowserTab, css, open_tab, wait }
-import ./player { Earpiece, TestClock, heard, shown_aim }
+import ./player { Earpiece, TestClock, heard, pick_tune, shown_aim }
 import ./speaker { Speaker }
 import ./stray_presses { Timing }
 
@@ -70,8 +70,7 @@ test "a slider keeps its own arrow keys" {
 
 test "the keys still work after going Back with a slider in focus" {
   tab = open_tab("/")
-  tab.click("Songbook")
-  tab.click(css(".tune:nth-child(4)"))
+  pick_tune(tab, 4)
   tab.focus("Power")
   tab.back()
   tab.press("up")

@@ -1,5 +1,6 @@
 import test_tabs { css, open_tab, wait }
 import ./in_view { Viewport }
+import ./known_aims { win }
 import ./player { Earpiece, NoLayout, heard, is_ball_home, throw_at }
 import ./speaker { Speaker }
 import ./stray_presses { Positions }
@@ -17,7 +18,7 @@ test "each hint chalks one more leg, and the chalk is the path of a throw that w
   }
 
   expect tab.is_disabled("Hint")
-  throw_at(tab, 57, 64)
+  throw_at(tab, win)
   chalk = tab.attribute(css(".chalk polyline"), "points") else panic("the chalk has gone")
   expect (tab.attribute(css(".trail"), "points") else "").starts_with(chalk)
 }

@@ -1,8 +1,9 @@
 // Steps that the page tests share.
 import browser
 import test_tabs { BrowserTab, css, open_blank_tab, open_tab, wait }
-import ./in_view { Viewport }
+import ./aim { Aim }
 import ./flight { Force }
+import ./in_view { Viewport }
 import ./notes { Note }
 import ./speaker { Speaker }
 import ./stray_presses { Positions, Spot, Timing }
@@ -40,16 +41,29 @@ pub fn heard() -> List<Note> {
   Speaker.clang.calls.map(call => call.args.note)
 }
 
-pub fn aim_at(tab: BrowserTab, turn: Int, power: Int) {
-  tab.type("Direction", "{turn}")
-  tab.type("Power", "{power}")
+pub fn aim_at(tab: BrowserTab, aimed: Aim) {
+  tab.type("Direction", "{aimed.turn}")
+  tab.type("Power", "{aimed.power}")
+}
+
+// Makes a throw, and leaves it in the air.
+pub fn launch(tab: BrowserTab, aimed: Aim) {
+  aim_at(tab, aimed)
+  tab.click("Throw")
 }
 
 // Makes a throw, and waits for longer than any can last.
-pub fn throw_at(tab: BrowserTab, turn: Int, power: Int) {
-  aim_at(tab, turn, power)
-  tab.click("Throw")
+pub fn throw_at(tab: BrowserTab, aimed: Aim) {
+  launch(tab, aimed)
   wait(9s)
+}
+
+// A tune's button in the songbook, by its courtyard's number.
+pub fn tune_button(number: Int) -> Text { css(".tune:nth-child({number})") }
+
+pub fn pick_tune(tab: BrowserTab, number: Int) {
+  tab.click("Songbook")
+  tab.click(tune_button(number))
 }
 
 pub fn shown_aim(tab: BrowserTab) -> List<Text> { tab.texts(css(".dial b")) }
@@ -75,10 +89,6 @@ pub fn bests(tab: BrowserTab) -> List<Text> {
 }
 
 pub fn best_by_title(tab: BrowserTab) -> List<Text> { tab.texts(css(".phrase h2 + .best")) }
-
-// In courtyard 1 these play E D C E for 75%, and E D C.
-pub fn throw_near_miss(tab: BrowserTab) { throw_at(tab, 50, 64) }
-pub fn throw_win(tab: BrowserTab) { throw_at(tab, 57, 64) }
 
 pub fn noted_aims(tab: BrowserTab) -> List<Text> { tab.texts(css(".entry .aimed")) }
 pub fn noted_scores(tab: BrowserTab) -> Text { tab.texts(css(".entry .share")).join(" ") }

@@ -1,22 +1,14 @@
 import random
 import test_tabs { BrowserTab, css, open_blank_tab, open_tab, wait }
 import ./in_view { Viewport }
-import ./player { Earpiece, NoLayout, aim_at, best_by_title, bests, throw_at }
+import ./known_aims { near_miss, win, win_in_2 }
+import ./player { Earpiece, NoLayout, aim_at, best_by_title, bests, launch, pick_tune, throw_at }
 import ./speaker { Speaker }
 import ./stray_presses { Positions }
 
 with test_tabs, Speaker = Earpiece {}, Positions = NoLayout {}, Viewport = NoLayout {}
 
-// This plays courtyard 1's tune.
-fn win(tab: BrowserTab) { throw_at(tab, 57, 64) }
-
 fn warns(tab: BrowserTab) -> Bool { tab.is_visible("Hint and Show me give up this tune’s star.") }
-
-fn leave_win_in_the_air(tab: BrowserTab) {
-  aim_at(tab, 57, 64)
-  tab.click("Throw")
-  wait(300ms)
-}
 
 test "help gives no score, and costs just that courtyard's star, even after a reload" {
   tab = open_tab("/")
@@ -25,17 +17,18 @@ test "help gives no score, and costs just that courtyard's star, even after a re
   expect not warns(tab) and best_by_title(tab).is_empty() and bests(tab).is_empty()
   tab.reload()
   expect tab.count(css(".chalk")) == 0 and not warns(tab) and best_by_title(tab).is_empty()
-  win(tab)
+  throw_at(tab, win)
   expect best_by_title(tab) == ["100%"] and bests(tab) == ["100%"]
   tab.click("Next courtyard")
   expect warns(tab)
-  throw_at(tab, -46, 82)
+  throw_at(tab, win_in_2)
   expect not warns(tab) and best_by_title(tab) == ["★ 100%"] and bests(tab) == ["100%", "★ 100%"]
 }
 
 test "a hint after the ball has left doesn't cost the star, and nor does any help that follows" {
   tab = open_tab("/")
-  leave_win_in_the_air(tab)
+  launch(tab, win)
+  wait(300ms)
   tab.click("Hint")
 
   // There's no second ball to throw.
@@ -44,16 +37,20 @@ test "a hint after the ball has left doesn't cost the star, and nor does any hel
   expect best_by_title(tab) == ["★ 100%"]
   tab.click("Show me")
   tab.reload()
-  win(tab)
+  throw_at(tab, win)
   expect best_by_title(tab) == ["★ 100%"]
 }
 
 test "help in another tab costs the star, unless the ball had already left" {
   (first, second) = (open_tab("/"), open_tab("/"))
   has_left = each(false, true)
-  if has_left { leave_win_in_the_air(second) }
+  if has_left {
+    launch(second, win)
+    wait(300ms)
+  }
+
   first.click("Hint")
-  if has_left { wait(9s) } else { win(second) }
+  if has_left { wait(9s) } else { throw_at(second, win) }
   expect best_by_title(second) == [if has_left { "★ 100%" } else { "100%" }]
   expect best_by_title(first) == best_by_title(second)
 }
@@ -61,7 +58,7 @@ test "help in another tab costs the star, unless the ball had already left" {
 test "help counts in a tab that was frozen when it was taken" {
   tab = open_tab("/")
   tab.store(:local, "helped", `{"numbers":[1]}`, is_heard: false)
-  win(tab)
+  throw_at(tab, win)
   expect best_by_title(tab) == ["100%"]
 }
 
@@ -69,7 +66,7 @@ test "help counts even if it can't be saved" {
   tab = open_tab("/")
   tab.set_storage_full(true)
   tab.press("h")
-  win(tab)
+  throw_at(tab, win)
   expect best_by_title(tab) == ["100%"]
 }
 
@@ -81,7 +78,7 @@ test "Listen and a note aren't help, and nor is a Show me that shows nothing" {
   tab.press_in("Show me", "enter")
   wait(9s)
   expect tab.count(css(".chalk")) == 0
-  win(tab)
+  throw_at(tab, win)
   expect best_by_title(tab) == ["★ 100%"]
 }
 
@@ -92,7 +89,7 @@ test "a save from before help was remembered keeps its scores and stars, and has
   tab.store(:local, "progress", "\{\"bests\":[{first},{second}]\}")
   tab.visit("/?yard=1")
   expect best_by_title(tab) == ["100%"] and bests(tab) == ["100%", "★ 100%"]
-  win(tab)
+  throw_at(tab, win)
   expect bests(tab) == ["★ 100%", "★ 100%"]
 }
 
@@ -132,8 +129,8 @@ test "whatever two tabs do, the score, the star and the warning follow the rules
       }
       :listen => tab.press("l")
       :throw_win | :throw_near_miss => {
-        (turn, percent) = if move == :throw_win { (57, 100) } else { (50, 75) }
-        aim_at(tab, turn, 64)
+        (aimed, percent) = if move == :throw_win { (win, 100) } else { (near_miss, 75) }
+        aim_at(tab, aimed)
         tab.press("t")
         if in_the_air[i] is none {
           in_the_air[i] = Stake { percent, has_star: percent == 100 and not has_had_help }
@@ -154,8 +151,7 @@ test "whatever two tabs do, the score, the star and the warning follow the rules
         in_the_air[i] = none
       }
       :leave_and_return => {
-        tab.click("Songbook")
-        tab.click(css(".tune:nth-child(2)"))
+        pick_tune(tab, 2)
         tab.back()
         in_the_air[i] = none
       }

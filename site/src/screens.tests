@@ -1,11 +1,12 @@
 // How the notebook and Skip share the screen with the courtyard, Throw and the result.
 import test_tabs { BoundingBox, BrowserTab, css, open_blank_tab, wait }
+import ./known_aims { drifter, nineteen_notes_in_16, slow_win, thirteen_notes_in_4 }
+import ./levels
 import ./player {
   Earpiece, TestClock, aim_at, best_by_title, entry, heard, open_courtyard, open_touch_screen,
   pinned, press_window, shown_aim, tap_window, throw_at,
 }
 import ./speaker { Speaker }
-import ./levels
 import ./stray_presses { Timing }
 
 with test_tabs, Speaker = Earpiece {}, Timing = TestClock {}
@@ -37,7 +38,7 @@ test "at 1280 by 800 it all shows at once, and the courtyard stays still as entr
   yard = tab.bounding_box(css(".yard"))
   fill_notebook(tab)
   expect tab.bounding_box(css(".yard")) == yard
-  throw_at(tab, 7, 47)
+  throw_at(tab, thirteen_notes_in_4)
   expect tab.count(css(".entry")) == 8 and tab.bounding_box(css(".yard")) == yard
 
   parts = tab.bounding_boxes(css(".yard, #throw, .verdict, .notebook"))
@@ -54,7 +55,7 @@ test "a line-up of 19 notes scrolls in its own panel, and moves nothing" {
   tab = open_courtyard(16)
   tab.resize(1280, 800)
   before = tab.bounding_boxes(css(".yard, .verdict"))
-  throw_at(tab, 60, 88)
+  throw_at(tab, nineteen_notes_in_16)
   expect heard().size == 19 and tab.bounding_boxes(css(".yard, .verdict")) == before
   expect is_within(tab.bounding_box(css(".summary")), before[1])
   tab.scroll_by(css(".line-up"), 0.0, 500.0)
@@ -80,7 +81,7 @@ fn open_phone(width: Int, height: Int) -> BrowserTab {
 test "on the narrowest phone, all 13 notes of an entry can be read" {
   set_time_limit(120s)
   tab = open_phone(320, 640)
-  throw_at(tab, 7, 47)
+  throw_at(tab, thirteen_notes_in_4)
   expect tab.texts(css(".entry:first-child .played")) == ["C E F G F A F G F E C E F"]
   discs = tab.bounding_boxes(css(".entry:first-child .disc"))
   for i, disc in discs {
@@ -172,9 +173,9 @@ test "a double press on Skip, or one that's just too late, presses nothing else"
   tab.set_frame_rate(10)
   if is_phone { tab.resize(320, 640) } else { tab.resize(1280, 800) }
 
-  // The drifter plays nothing, and the other wins, which brings up Next courtyard.
-  (turn, is_late) = each((26, false), (70, false), (26, true))
-  aim_at(tab, turn, if turn == 26 { 8 } else { 20 })
+  // A win brings up Next courtyard.
+  (thrown, is_late) = each((drifter, false), (slow_win, false), (drifter, true))
+  aim_at(tab, thrown)
   aimed = shown_aim(tab)
   tab.press("t")
   tab.scroll_by(css(".yard"), 0.0, -500.0)
@@ -201,7 +202,7 @@ test "the score that a skip brings doesn't wrap a long title, and so move the co
   solution = levels.build(number).puzzle.solution
   tab = open_courtyard(number)
   tab.resize(width, height)
-  aim_at(tab, solution.turn, solution.power)
+  aim_at(tab, solution)
   tab.press("t")
   tab.scroll_by(css(".yard"), 0.0, -500.0)
   before = tab.bounding_boxes(css(".yard, #throw"))

@@ -1,15 +1,16 @@
-import test_tabs { BrowserTab, css, open_blank_tab, open_tab, wait }
+import test_tabs { BrowserTab, css, open_blank_tab, open_tab }
 import ./in_view { Viewport }
+import ./known_aims { half_right_in_13, near_miss, straight, win, win_in_2 }
 import ./player {
-  Earpiece, NoLayout, aim_at, best_by_title, best_noted, bests, noted_aims, noted_scores, pinned,
-  throw_at, throw_near_miss, throw_win,
+  Earpiece, NoLayout, best_by_title, best_noted, bests, launch, noted_aims, noted_scores, pinned,
+  throw_at,
 }
 import ./speaker { Speaker }
 import ./stray_presses { Positions }
 
 with test_tabs, Speaker = Earpiece {}, Positions = NoLayout {}, Viewport = NoLayout {}
 
-const near_miss = `{"turn":50,"power":64}`
+const near_miss_text = `{"turn":50,"power":64}`
 const starred = `{"bests":[{"number":1,"percent":100,"has_star":true}]}`
 
 fn book_of(aims: Str, pins: Str = "") -> Text { "\{\"aims\":[{aims}],\"pins\":[{pins}]\}" }
@@ -25,7 +26,7 @@ fn shelf_of(first: Str, second: Str) -> Text {
 
 test "a made-up tune's notebook is saved too" {
   tab = open_tab("/?yard=13")
-  throw_at(tab, -20, 82)
+  throw_at(tab, half_right_in_13)
   tab.reload()
   expect noted_aims(tab) == ["10.0° left at 82"] and noted_scores(tab) == "50%"
 }
@@ -35,7 +36,7 @@ test "a save from before notebooks keeps its star, and starts with an empty one"
   tab.store(:local, "progress", starred)
   tab.visit("/?yard=1")
   expect noted_aims(tab).is_empty()
-  throw_near_miss(tab)
+  throw_at(tab, near_miss)
   expect best_noted(tab) == ["25.0° right at 64"] and best_by_title(tab) == ["★ 100%"]
 }
 
@@ -45,17 +46,17 @@ test "a notebook that can't be read is empty, and costs no other its entries" {
     `"torn out"`,
     book_of(`{"turn":171,"power":50}`),
     book_of(some_aims(9)),
-    book_of("{near_miss},{near_miss}"),
+    book_of("{near_miss_text},{near_miss_text}"),
     book_of(some_aims(4), pins: some_aims(4)),
-    book_of(some_aims(1), pins: near_miss),
+    book_of(some_aims(1), pins: near_miss_text),
   )
 
   tab = open_blank_tab()
   tab.set_frame_rate(10)
-  tab.store(:local, "notebooks", shelf_of(damaged, book_of(near_miss)))
+  tab.store(:local, "notebooks", shelf_of(damaged, book_of(near_miss_text)))
   tab.visit("/?yard=1")
   expect noted_aims(tab).is_empty()
-  throw_at(tab, 0, 50)
+  throw_at(tab, straight)
   tab.reload()
   expect noted_aims(tab) == ["straight at 50"]
   tab.visit("/?yard=2")
@@ -69,7 +70,7 @@ test "notebooks that can't be read cost no score, star or record of help" {
   tab.store(:local, "notebooks", each(`{"notebooks":{"1":{"ai`, "[]"))
   tab.visit("/?yard=2")
   expect noted_aims(tab).is_empty()
-  throw_at(tab, -46, 82)
+  throw_at(tab, win_in_2)
   tab.reload()
   expect noted_scores(tab) == "100%" and bests(tab) == ["★ 100%", "100%"]
 }
@@ -78,7 +79,7 @@ test "notebooks that can't be read cost no score, star or record of help" {
 fn open_after_damage_to(key: Str) -> BrowserTab {
   tab = open_tab("/?yard=1")
   tab.click("Hint")
-  throw_near_miss(tab)
+  throw_at(tab, near_miss)
   saved = tab.stored(:local, key) else panic("nothing was saved there")
   tab.store(:local, key, saved.first_bytes(saved.size - 3))
   tab.reload()
@@ -89,7 +90,7 @@ test "scores that can't be read go without a message, and cost no notebook or re
   tab = open_after_damage_to("progress")
   expect best_by_title(tab).is_empty() and tab.count(css(".toast, #notices p")) == 0
   expect noted_aims(tab) == ["25.0° right at 64"] and noted_scores(tab) == "75%"
-  throw_win(tab)
+  throw_at(tab, win)
   expect best_by_title(tab) == ["100%"]
 }
 
@@ -97,31 +98,30 @@ test "a record of help that can't be read counts as no help, and costs no score 
   tab = open_after_damage_to("helped")
   expect best_by_title(tab) == ["75%"] and noted_aims(tab) == ["25.0° right at 64"]
   expect tab.is_visible("Hint and Show me give up this tune’s star.")
-  throw_win(tab)
+  throw_at(tab, win)
   expect best_by_title(tab) == ["★ 100%"]
 }
 
 test "a notebook that can't be saved still lasts while the page is open" {
   tab = open_tab("/")
   tab.set_storage_full(true)
-  throw_near_miss(tab)
-  throw_at(tab, 0, 50)
+  throw_at(tab, near_miss)
+  throw_at(tab, straight)
   expect noted_scores(tab) == "0% 75%"
 }
 
 test "two tabs whose balls are in the air together both have them noted" {
   (first, second) = (open_tab("/"), open_tab("/"))
-  aim_at(first, 50, 64)
-  first.click("Throw")
-  throw_win(second)
+  launch(first, near_miss)
+  throw_at(second, win)
   expect noted_aims(first).sorted() == ["25.0° right at 64", "28.5° right at 64"]
   expect noted_aims(second) == noted_aims(first)
 }
 
 test "a tab that was frozen doesn't overwrite what another has noted" {
   tab = open_tab("/")
-  tab.store(:local, "notebooks", shelf_of(book_of(near_miss), book_of("")), is_heard: false)
-  throw_at(tab, 0, 50)
+  tab.store(:local, "notebooks", shelf_of(book_of(near_miss_text), book_of("")), is_heard: false)
+  throw_at(tab, straight)
   expect noted_scores(tab) == "0% 75%"
 }
 

@@ -1,7 +1,9 @@
 import test_tabs { BrowserTab, css, open_tab, wait }
+import ./aim { Aim }
 import ./in_view { Viewport }
+import ./known_aims { near_miss, win, win_in_13, win_in_2 }
 import ./player {
-  Earpiece, NoLayout, aim_at, best_by_title, bests, heard, origin, shown_aim, throw_at,
+  Earpiece, NoLayout, best_by_title, bests, heard, launch, origin, pick_tune, shown_aim, throw_at,
 }
 import ./speaker { Speaker }
 import ./stray_presses { Positions }
@@ -13,7 +15,7 @@ fn heading(tab: BrowserTab) -> Text { tab.texts(css(".phrase .eyebrow, .phrase h
 test "a perfect throw leads on to the next courtyard, which starts afresh and plays its tune" {
   tab = open_tab("/")
   tab.click("Hint")
-  throw_at(tab, 57, 64)
+  throw_at(tab, win)
   tab.click("Next courtyard")
   wait(4s)
   expect heading(tab) == "Courtyard 2: Kumbaya" and tab.address() == "/?yard=2"
@@ -27,10 +29,10 @@ test "a perfect throw leads on to the next courtyard, which starts afresh and pl
 test "the best score is kept, and a later visit starts at the first tune that's left" {
   tab = open_tab("/")
   expect bests(tab).is_empty()
-  throw_at(tab, 50, 64)
+  throw_at(tab, near_miss)
   expect bests(tab) == ["75%"] and not tab.is_visible("Next courtyard")
-  throw_at(tab, 57, 64)
-  throw_at(tab, 0, 64)
+  throw_at(tab, win)
+  throw_at(tab, Aim { turn: 0, power: 64 })
   later = open_tab("/")
   expect heading(later) == "Courtyard 2: Kumbaya" and bests(later) == ["★ 100%"]
 }
@@ -40,7 +42,7 @@ test "there's no star after help" {
   tab.click(each("Hint", "Show me"))
   wait(4s)
   expect bests(tab).is_empty()
-  throw_at(tab, 57, 64)
+  throw_at(tab, win)
   expect bests(tab) == ["100%"]
 }
 
@@ -48,22 +50,20 @@ test "the chalk is wiped on leaving, but a later visit still can't earn the star
   tab = open_tab("/")
   tab.set_frame_rate(10)
   tab.click("Hint")
-  throw_at(tab, 57, 64)
+  throw_at(tab, win)
   tab.click("Next courtyard")
   tab.back()
   expect bests(tab) == ["100%"] and tab.count(css(".chalk")) == 0
   tab.click("Listen")
-  throw_at(tab, 57, 64)
+  throw_at(tab, win)
   expect bests(tab) == ["100%"] and tab.is_visible("Note perfect!")
 }
 
 test "a throw that's left in the air isn't heard or scored in the next courtyard" {
   tab = open_tab("/")
-  aim_at(tab, 57, 64)
-  tab.click("Throw")
+  launch(tab, win)
   wait(700ms)
-  tab.click("Songbook")
-  tab.click(css(".tune:nth-child(4)"))
+  pick_tune(tab, 4)
   wait(9s)
   expect heading(tab) == "Courtyard 4: When the Saints"
   expect heard() == [:e, :c, :e, :f, :g] and bests(tab).is_empty()
@@ -79,14 +79,14 @@ test "a made-up tune can be sent to a friend, and its recorded throw plays it th
   level = levels.build(number)
   friend = open_tab(tab.address(), browser: "phone")
   expect heading(friend) == heading(tab)
-  throw_at(friend, level.puzzle.solution.turn, level.puzzle.solution.power)
+  throw_at(friend, level.puzzle.solution)
   expect friend.texts(css(".struck")) == tab.texts(css(".note"))
 }
 
 test "an address and an aim that were shared long ago still win, in the page's own JavaScript" {
   tab = open_tab("/?yard=13")
   expect heading(tab) == "Courtyard 13: The Tomcat’s Fancy"
-  throw_at(tab, -25, 82)
+  throw_at(tab, win_in_13)
   expect heard() == [:high_d, :a, :high_c, :g] and tab.is_visible("Note perfect!")
 }
 
@@ -97,15 +97,14 @@ test "an address that names no courtyard opens the first" {
 
 test "two tabs that throw at once each save the score of their own courtyard" {
   (first, second) = (open_tab("/?yard=1"), open_tab("/?yard=2"))
-  aim_at(first, 50, 64)
-  first.click("Throw")
-  throw_at(second, -46, 82)
+  launch(first, near_miss)
+  throw_at(second, win_in_2)
   expect bests(first) == ["75%", "★ 100%"] and bests(second) == bests(first)
 }
 
 test "the last courtyard leads on to the first" {
   tab = open_tab("/?yard=9999")
-  throw_at(tab, 103, 90)
+  throw_at(tab, Aim { turn: 103, power: 90 })
   expect heard() == [:d, :c, :d, :c, :d, :c] and best_by_title(tab) == ["★ 100%"]
   tab.click("Next courtyard")
   expect heading(tab) == "Courtyard 1: Three Blind Mice" and tab.address() == "/?yard=1"
@@ -115,9 +114,8 @@ test "the last courtyard leads on to the first" {
 test "picking the courtyard that you're in plays its tune, and keeps the aim, result and chalk" {
   tab = open_tab("/?yard=1")
   tab.click("Hint")
-  throw_at(tab, 50, 64)
-  tab.click("Songbook")
-  tab.click(css(".tune:nth-child(1)"))
+  throw_at(tab, near_miss)
+  pick_tune(tab, 1)
   wait(4s)
   expect heard()[4..] == [:e, :d, :c] and shown_aim(tab) == ["25.0° right", "64"]
   expect origin(tab) == ["Throw 1"] and tab.texts(css(".percent")) == ["75%"]

@@ -1,7 +1,9 @@
 // Which notes reach the speaker, and which railings ring. test/sound.mjs listens to the result.
 import test_tabs { css, open_tab, wait }
+import ./aim { Aim }
 import ./in_view { Viewport }
-import ./player { Earpiece, NoLayout, aim_at, heard, is_ball_home, throw_at }
+import ./known_aims { near_miss, win, win_in_10 }
+import ./player { Earpiece, NoLayout, aim_at, heard, is_ball_home, launch, throw_at }
 import ./stray_presses { Positions }
 
 with test_tabs, Speaker = Earpiece {}, Positions = NoLayout {}, Viewport = NoLayout {}
@@ -29,7 +31,7 @@ test "whichever press comes first wakes the speaker, while that press is being h
 test "each strike sounds once, at its own force, on a fast screen or a slow one" {
   tab = open_tab("/")
   tab.set_frame_rate(each(5, 60, 144))
-  throw_at(tab, 57, 64)
+  throw_at(tab, win)
   expect heard() == [:e, :d, :c]
   expect Speaker.clang.calls.map(call => call.args.force) == [44, 57, 48]
   expect Speaker.clang.calls.all(call => call.args.pan > 0.0)
@@ -38,7 +40,7 @@ test "each strike sounds once, at its own force, on a fast screen or a slow one"
 test "the lightest graze goes to the speaker and counts in the score, as a hard hit does" {
   (turn, power, force) = each((26, 15, 0), (25, 50, 30), (30, 100, 90))
   tab = open_tab("/")
-  throw_at(tab, turn, power)
+  throw_at(tab, Aim { turn, power })
   expect heard() == [:e] and Speaker.clang.calls[0].args.force == force
   expect tab.texts(css(".percent")) == ["33%"]
 }
@@ -47,28 +49,26 @@ test "with the gale behind it, a harder throw still strikes with more force" {
   tab = open_tab("/?yard=3")
 
   // These meet the B at 652, 700 and 725 cm a second.
-  for power in [70, 90, 100] { throw_at(tab, -90, power) }
+  for power in [70, 90, 100] { throw_at(tab, Aim { turn: -90, power }) }
   forces = Speaker.clang.calls.map(call => call.args.force)
   expect heard() == [:b, :b, :b] and forces[0] < forces[1] < forces[2]
 }
 
 test "nothing that's pressed during a throw adds a note or loses one" {
   tab = open_tab("/")
-  aim_at(tab, 50, 64)
-  tab.click("Throw")
+  launch(tab, near_miss)
   wait(800ms)
   tab.press_in("Throw", "enter")
   tab.press_in("Listen", "enter")
   tab.click("Note 3, C")
-  aim_at(tab, 0, 1)
+  aim_at(tab, Aim { turn: 0, power: 1 })
   wait(9s)
   expect heard() == [:e, :d, :c, :e]
 }
 
 test "a throw waits while its tab is hidden" {
   tab = open_tab("/")
-  aim_at(tab, 57, 64)
-  tab.click("Throw")
+  launch(tab, win)
   wait(600ms)
   tab.hide()
   wait(1m)
@@ -97,7 +97,7 @@ test "a note can be heard again as soon as the tune has ended" {
 test "a pressed note is held off just while the tune has notes to come, or a ball can be seen" {
   tab = open_tab("/")
   tab.set_frame_rate(10)
-  aim_at(tab, 57, 64)
+  aim_at(tab, win)
   tab.click(each("Listen", "Show me", "Throw"))
   wait(500ms * each(1..=7))
   before = heard()
@@ -112,8 +112,7 @@ test "the phrase rings every railing of a note, and a strike rings only the one 
   wait(1100ms)
   expect heard() == [:c] and tab.texts(css(".ringing")) == ["C", "C"]
   wait(9s)
-  aim_at(tab, 132, 55)
-  tab.click("Throw")
+  launch(tab, win_in_10)
   wait(1100ms)
   expect tab.texts(css(".ringing")) == ["C"]
 }

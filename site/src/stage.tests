@@ -29,7 +29,7 @@ test "nothing that's laid over the picture hides a railing, on any screen" {
   } else if cover != ".welcome" {
     solution = levels.build(210).puzzle.solution
     tab.set_frame_rate(10)
-    throw_at(tab, solution.turn, solution.power)
+    throw_at(tab, solution)
     if cover == ".replaying" { tab.click("Replay") }
   }
 

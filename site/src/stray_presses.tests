@@ -1,8 +1,9 @@
 // Double taps and double clicks. The page is never slow here, so test/fingers.mjs tries that.
 import test_tabs { BrowserTab, css, wait }
+import ./known_aims { drifter }
 import ./player {
   Earpiece, TestClock, aim_at, heard, open_touch_screen, origin, press_window, shown_aim,
-  tap_window,
+  tap_window, tune_button,
 }
 import ./speaker { Speaker }
 import ./tunes
@@ -22,7 +23,7 @@ test "a double tap on any tune in the songbook plays that tune, and does nothing
     tab.tap("Songbook")
     wait(1s)
     before = heard()
-    button = tab.bounding_box(css(".tune:nth-child({i + 1})"))
+    button = tab.bounding_box(tune_button(i + 1))
     (x, y) = if i == 11 { (275.0, 728.0) } else { (button.x + 75.0, button.y + 20.0) }
     double_tap(tab, x, y)
     wait(10s)
@@ -51,7 +52,7 @@ test "quick presses each count, on a button that stays put or somewhere else" {
   set_time_limit(120s)
   is_finger = each(true, false)
   tab = open_touch_screen(1, 390, 844)
-  aim_at(tab, 26, 8)
+  aim_at(tab, drifter)
   press_quickly(tab, ["Harder", "Harder", "Harder", "Harder", "Harder"], is_finger)
   expect shown_aim(tab) == ["13.0° right", "13"]
   press_quickly(tab, ["Throw", "Skip", "Throw"], is_finger)

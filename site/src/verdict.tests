@@ -1,5 +1,7 @@
 import test_tabs { BrowserTab, css, open_tab, wait }
+import ./aim { Aim }
 import ./in_view { Viewport }
+import ./known_aims { near_miss, straight, win }
 import ./player { Earpiece, NoLayout, throw_at }
 import ./speaker { Speaker }
 import ./stray_presses { Positions }
@@ -18,14 +20,14 @@ fn rows(tab: BrowserTab) -> List<Text> {
 
 test "the recorded throw is note perfect, and lights every window" {
   tab = open_tab("/")
-  throw_at(tab, 57, 64)
+  throw_at(tab, win)
   expect rows(tab) == ["E D C", "E D C", "right right right", "Note perfect! / 3 right / 100%"]
   expect tab.count(css(".window.lit")) == 15
 }
 
 test "a stray note is marked extra, and the rest stay right" {
   tab = open_tab("/")
-  throw_at(tab, 50, 64)
+  throw_at(tab, near_miss)
   expect rows(tab)
     == ["E D C –", "E D C E", "right right right extra", "One note off / 3 right, 1 extra / 75%"]
   expect tab.count(css(".window.lit")) == 11
@@ -33,10 +35,10 @@ test "a stray note is marked extra, and the rest stay right" {
 
 test "missing notes and wrong ones are marked" {
   tab = open_tab("/")
-  throw_at(tab, 127, 64)
+  throw_at(tab, Aim { turn: 127, power: 64 })
   expect rows(tab)
     == ["E D C", "– D –", "missing right missing", "Some of the tune / 1 right, 2 missing / 33%"]
-  throw_at(tab, 43, 64)
+  throw_at(tab, Aim { turn: 43, power: 64 })
   expect rows(tab)
     == ["E D C", "E D E", "right right wrong", "One note off / 2 right, 1 wrong / 66%"]
   expect tab.is_visible("Throw 2")
@@ -44,7 +46,7 @@ test "missing notes and wrong ones are marked" {
 
 test "a throw that strikes nothing scores nothing" {
   tab = open_tab("/")
-  throw_at(tab, 0, 64)
+  throw_at(tab, Aim { turn: 0, power: 64 })
   expect rows(tab)
     == ["E D C", "– – –", "missing missing missing", "Nothing but hedge / 3 missing / 0%"]
   expect tab.count(css(".window.lit")) == 0
@@ -52,7 +54,7 @@ test "a throw that strikes nothing scores nothing" {
 
 test "the last result is put away while the next ball is in the air" {
   tab = open_tab("/")
-  throw_at(tab, 57, 64)
+  throw_at(tab, win)
   tab.click("Throw")
   wait(1s)
   expect rows(tab) == ["", "", "", ""] and tab.is_visible("The neighbors are listening…")
@@ -60,14 +62,14 @@ test "the last result is put away while the next ball is in the air" {
 
 test "a throw with none of the tune in it isn't told that it had some" {
   tab = open_tab("/")
-  throw_at(tab, -45, 64)
+  throw_at(tab, Aim { turn: -45, power: 64 })
   expect rows(tab)
     == ["E D C", "C′ – –", "wrong missing missing", "A tune of your own / 1 wrong, 2 missing / 0%"]
 }
 
 test "a stray note doesn't spoil a lone right one" {
   tab = open_tab("/?yard=2")
-  throw_at(tab, 0, 50)
+  throw_at(tab, straight)
   expect rows(tab) == [
     "F A C′ –",
     "– – C′ C",
@@ -78,9 +80,9 @@ test "a stray note doesn't spoil a lone right one" {
 
 test "a second stray note takes that poor throw to nothing, since three wrong is fewer edits" {
   tab = open_tab("/?yard=2")
-  throw_at(tab, 0, 50)
+  throw_at(tab, straight)
   expect rows(tab)[1] == "– – C′ C" and tab.texts(css(".percent")) == ["25%"]
-  throw_at(tab, -35, 5)
+  throw_at(tab, Aim { turn: -35, power: 5 })
   expect rows(tab)
     == ["F A C′", "C′ C D′", "wrong wrong wrong", "A tune of your own / 3 wrong / 0%"]
 }
@@ -93,6 +95,6 @@ test "the score is the share of the line-up that's right, rounded down" {
   )
 
   tab = open_tab("/?yard={number}")
-  throw_at(tab, turn, 50)
+  throw_at(tab, Aim { turn, power: 50 })
   expect tab.texts(css(".tally, .percent")) == [tallied, percent]
 }
