@@ -1,7 +1,8 @@
-import test_tabs { BrowserTab, css, open_tab, wait }
+import test_tabs { css, open_tab, wait }
 import ./known_aims { drifter, win }
 import ./player {
-  Earpiece, TestClock, aim_at, heard, open_touch_screen, pick_tune, shown_aim, tune_button,
+  Earpiece, TestClock, aim_at, has_thrown, heard, open_touch_screen, pick_tune, press_at, shown_aim,
+  tune_button,
 }
 import ./speaker { Speaker }
 import ./stray_presses { Timing }
@@ -9,8 +10,6 @@ import ./stray_presses { Timing }
 with test_tabs, Speaker = Earpiece {}, Timing = TestClock {}
 
 const yard = css(".yard")
-
-fn has_thrown(tab: BrowserTab) -> Bool { tab.count(css(".trail")) > 0 }
 
 test "dragging moves the arrow's tip, and letting go throws" {
   tab = open_tab("/")
@@ -51,17 +50,6 @@ test "a double click on Hear the tune plays the tune" {
 
   wait(3s)
   expect not has_thrown(tab) and heard() == [:e, :d, :c]
-}
-
-fn press_at(tab: BrowserTab, target: Str, x: F64, y: F64, is_finger: Bool) {
-  if is_finger {
-    tab.finger_down(target, x, y)
-    tab.finger_up()
-  } else {
-    tab.point_at(target, x, y)
-    tab.pointer_down()
-    tab.pointer_up()
-  }
 }
 
 test "a double press on anything that covers the courtyard doesn't reach it, but a later one does" {

@@ -4,7 +4,7 @@ import ./in_view { Viewport }
 import ./known_aims { near_miss, only_d, only_e, straight, win }
 import ./player {
   Earpiece, NoLayout, aim_at, best_by_title, best_noted, is_ball_home, launch, noted_aims,
-  noted_scores, open_courtyard, pick_tune, pinned, shown_aim, throw_at, tune_button,
+  noted_scores, open_courtyard, pick_tune, pinned, refuses_pin, shown_aim, throw_at, tune_button,
 }
 import ./speaker { Speaker }
 import ./stray_presses { Positions }
@@ -92,10 +92,6 @@ test "the best entry's path stays on the ground until another is best, and only 
   expect points_of(tab, ".best-path") == points_of(tab, ".trail")
   tab.click("Next courtyard")
   expect tab.count(css(".best-path")) == 0
-}
-
-fn refuses_pin(tab: BrowserTab) -> Bool {
-  tab.is_visible("A notebook has only three pins. Unpin one first.")
 }
 
 fn to_the_left(degrees: [Int]) -> List<Text> { degrees.map(angle => "{angle}.0° left at 50") }

@@ -8,6 +8,7 @@ import ./player {
   Earpiece, NoLayout, aim_at, best_by_title, entry, heard, is_ball_home, launch, noted_scores,
   open_courtyard, origin, shown_aim, shown_result, throw_at, tune_button,
 }
+import ./saved_text { book_of, shelf_of }
 import ./speaker { Speaker }
 import ./stray_presses { Positions }
 
@@ -214,7 +215,7 @@ test "a chosen entry that another tab pushes out can still be replayed" {
   tab = open_courtyard(1)
   throw_at(tab, only_e)
   tab.press("b")
-  tab.store(:local, "notebooks", `{"notebooks":{"1":{"aims":[{"turn":57,"power":64}],"pins":[]}}}`)
+  tab.store(:local, "notebooks", shelf_of([(1, book_of([win]))]))
   tab.click("Replay")
   wait(9s)
   expect heard() == [:e, :e] and chosen(tab).is_empty() and noted_scores(tab) == "100%"

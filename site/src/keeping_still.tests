@@ -1,15 +1,14 @@
 // The courtyard and Throw stay where they are as a ball leaves and lands.
 import random
-import test_tabs { BoundingBox, BrowserTab, css, wait }
+import test_tabs { BrowserTab, css, wait }
 import ./aim { Aim }
-import ./known_aims { thirteen_notes_in_4 }
+import ./boxes { courtyard_and_throw }
+import ./known_aims { assorted_in_4, long_tune_in_4, one_note_in_4, straight, thirteen_notes_in_4 }
 import ./player { Earpiece, TestClock, aim_at, open_touch_screen, throw_at }
 import ./speaker { Speaker }
 import ./stray_presses { Timing }
 
 with test_tabs, Speaker = Earpiece {}, Timing = TestClock {}
-
-fn places(tab: BrowserTab) -> List<BoundingBox> { tab.bounding_boxes(css(".yard, #throw")) }
 
 fn scroll(tab: BrowserTab, distance: F64) { tab.scroll_by(css("main"), 0.0, distance) }
 
@@ -19,26 +18,25 @@ test "at the foot of the page, nothing moves for a shorter result or a longer on
   is_skipped = each(false, true)
   tab = open_touch_screen(4, width, height)
   throw_at(tab, thirteen_notes_in_4)
-  for (aimed, notes) in [(Aim { turn: 0, power: 1 }, 1), (thirteen_notes_in_4, 13)] {
+  for (aimed, notes) in [(one_note_in_4, 1), (thirteen_notes_in_4, 13)] {
     aim_at(tab, aimed)
     scroll(tab, 2000.0)
-    before = places(tab)
+    before = courtyard_and_throw(tab)
     tab.tap("Throw")
     wait(300ms)
-    expect places(tab) == before
+    expect courtyard_and_throw(tab) == before
 
     // On the smaller screen, Skip is scrolled away with the courtyard.
     if not is_skipped { wait(9s) } else if width == 320 { tab.press("s") } else { tab.tap("Skip") }
-    expect tab.count(css(".struck .disc:not(.gap)")) == notes and places(tab) == before
+    expect tab.count(css(".struck .disc:not(.gap)")) == notes and courtyard_and_throw(tab) == before
     if notes == 1 { expect tab.texts(css(".percent")) == ["25%"] }
   }
 }
 
 // In courtyard 4, these play from 13 notes down to none. There are enough to overfill the notebook.
-const aims = [
-  (0, 50), (-17, 34), (7, 47), (0, 1), (-170, 100), (50, 50), (20, 64), (-57, 64), (97, 84),
-  (170, 1), (-17, 34), (170, 2),
-]
+const aims = [straight, long_tune_in_4, thirteen_notes_in_4, one_note_in_4]
+  + assorted_in_4[..5]
+  + [Aim { turn: 170, power: 1 }, long_tune_in_4, Aim { turn: 170, power: 2 }]
 
 test "however the page is scrolled, no throw moves anything as it leaves or lands" {
   set_time_limit(120s)
@@ -46,14 +44,14 @@ test "however the page is scrolled, no throw moves anything as it leaves or land
   tab = open_touch_screen(4, width, height)
   tab.click("Hear the tune")
   var rng = random.new(width)
-  for (turn, power) in aims {
-    aim_at(tab, Aim { turn, power })
+  for aimed in aims {
+    aim_at(tab, aimed)
     for key in ["t", "s"] {
       scroll(tab, 2000.0)
       if rng.below(2) == 0 { scroll(tab, -F64(1 + rng.below(400))) }
-      before = places(tab)
+      before = courtyard_and_throw(tab)
       if key == "s" and rng.below(4) == 0 { wait(9s) } else { tab.press(key) }
-      expect tab.is_visible("Skip") == (key == "t") and places(tab) == before
+      expect tab.is_visible("Skip") == (key == "t") and courtyard_and_throw(tab) == before
     }
   }
 

@@ -1,4 +1,5 @@
-import test_tabs { BrowserTab, css, open_tab, wait }
+import test_tabs { open_tab, wait }
+import ./boxes { shows_courtyard }
 import ./player { Earpiece, TestClock, heard, pick_tune, shown_aim }
 import ./speaker { Speaker }
 import ./stray_presses { Timing }
@@ -20,27 +21,22 @@ test "a tune can be heard and played with the keyboard alone" {
   expect heard() == [:e, :d, :c, :e, :d, :c] and tab.is_visible("Note perfect!")
 }
 
-fn shows_courtyard(tab: BrowserTab, window_height: Int) -> Bool {
-  yard = tab.bounding_box(css(".yard"))
-  yard.y > -1.0 and yard.y + yard.height < F64(window_height) + 1.0
-}
-
 test "aiming by keys in a small window doesn't scroll the courtyard away" {
   tab = open_tab("/")
   tab.resize(800, 800)
-  expect shows_courtyard(tab, 800)
+  expect shows_courtyard(tab, 800, 800)
   tab.press("left")
-  expect shows_courtyard(tab, 800)
+  expect shows_courtyard(tab, 800, 800)
 }
 
 test "a key that aims brings Throw into view too, if the window can hold it with the courtyard" {
   tab = open_tab("/")
   tab.resize(390, 640)
   before = tab.bounding_box("Throw")
-  expect before.y > 640.0 and shows_courtyard(tab, 640)
+  expect before.y > 640.0 and shows_courtyard(tab, 390, 640)
   tab.press("left")
   throw = tab.bounding_box("Throw")
-  expect throw.y + throw.height < 640.0 and shows_courtyard(tab, 640)
+  expect throw.y + throw.height < 640.0 and shows_courtyard(tab, 390, 640)
 }
 
 test "every shortcut but Throw and Skip shows the whole courtyard, in a window of any shape" {
@@ -57,7 +53,7 @@ test "every shortcut but Throw and Skip shows the whole courtyard, in a window o
     if command.id is :throw | :skip {
       expect tab.bounding_box("Throw") == before
     } else {
-      expect shows_courtyard(tab, height)
+      expect shows_courtyard(tab, width, height)
     }
   }
 }

@@ -19,9 +19,22 @@ pub const drifter = Aim { turn: 26, power: 8 }
 
 // The rest are for the courtyards that they name.
 pub const win_in_2 = Aim { turn: -46, power: 82 }
+pub const one_note_in_4 = Aim { turn: 0, power: 1 }
+pub const long_tune_in_4 = Aim { turn: -17, power: 34 }
 pub const thirteen_notes_in_4 = Aim { turn: 7, power: 47 }
 pub const longest_drifter_in_5 = Aim { turn: 96, power: 6 }
 pub const win_in_10 = Aim { turn: 132, power: 55 }
 pub const win_in_13 = Aim { turn: -25, power: 82 }
 pub const half_right_in_13 = Aim { turn: -20, power: 82 }
 pub const nineteen_notes_in_16 = Aim { turn: 60, power: 88 }
+
+// The last of these is the best, and the one before it plays more notes than fit on a line.
+pub const assorted_in_4 = [
+  Aim { turn: -170, power: 100 },
+  Aim { turn: 50, power: 50 },
+  Aim { turn: 20, power: 64 },
+  Aim { turn: -57, power: 64 },
+  Aim { turn: 97, power: 84 },
+  long_tune_in_4,
+  straight,
+]

@@ -1,7 +1,7 @@
 import test_tabs { css, open_tab, wait }
 import ./in_view { Viewport }
 import ./known_aims { win }
-import ./player { Earpiece, NoLayout, heard, is_ball_home, throw_at }
+import ./player { Earpiece, NoLayout, chalked_legs, heard, is_ball_home, throw_at }
 import ./speaker { Speaker }
 import ./stray_presses { Positions }
 
@@ -14,7 +14,7 @@ test "each hint chalks one more leg, and the chalk is the path of a throw that w
   expect (tab.attribute(css(".chalk polyline"), "points") else "").ends_with(" 665.7,498.0")
   for crosses in [2, 3, 3] {
     tab.press("h")
-    expect tab.count(css(".chalk path")) == crosses
+    expect chalked_legs(tab) == crosses
   }
 
   expect tab.is_disabled("Hint")
@@ -29,7 +29,7 @@ test "Show me makes the recorded throw, which isn't scored" {
   wait(1s)
   expect tab.count(css(".phantom")) == 1 and not is_ball_home(tab)
   wait(3s)
-  expect heard() == [:e, :d, :c] and tab.count(css(".chalk path")) == 3
+  expect heard() == [:e, :d, :c] and chalked_legs(tab) == 3
   expect tab.count(css(".phantom, .percent")) == 0
 }
 

@@ -68,6 +68,10 @@ pub fn pick_tune(tab: BrowserTab, number: Int) {
 
 pub fn shown_aim(tab: BrowserTab) -> List<Text> { tab.texts(css(".dial b")) }
 
+pub fn has_thrown(tab: BrowserTab) -> Bool { tab.count(css(".trail")) > 0 }
+
+pub fn chalked_legs(tab: BrowserTab) -> Int { tab.count(css(".chalk path")) }
+
 pub fn is_ball_home(tab: BrowserTab) -> Bool {
   tab.attribute(css(".ball"), "transform") == "translate(550.0,656.4)"
 }
@@ -89,6 +93,14 @@ pub fn bests(tab: BrowserTab) -> List<Text> {
 }
 
 pub fn best_by_title(tab: BrowserTab) -> List<Text> { tab.texts(css(".phrase h2 + .best")) }
+
+pub fn offers_star(tab: BrowserTab) -> Bool {
+  tab.is_visible("Hint and Show me give up this tune’s star.")
+}
+
+pub fn refuses_pin(tab: BrowserTab) -> Bool {
+  tab.is_visible("A notebook has only three pins. Unpin one first.")
+}
 
 pub fn noted_aims(tab: BrowserTab) -> List<Text> { tab.texts(css(".entry .aimed")) }
 pub fn noted_scores(tab: BrowserTab) -> Text { tab.texts(css(".entry .share")).join(" ") }
@@ -113,18 +125,23 @@ pub fn open_touch_screen(number: Int, width: Int, height: Int) -> BrowserTab {
   tab
 }
 
-// Presses whatever is at this point of the window, with a finger or with the mouse.
-pub fn press_window(tab: BrowserTab, x: F64, y: F64, is_finger: Bool) {
-  front = css(if tab.count(css("dialog")) > 0 { "dialog" } else { "main" })
-  box = tab.bounding_box(front)
+// Presses this point of the target, with a finger or with the mouse.
+pub fn press_at(tab: BrowserTab, target: Str, x: F64, y: F64, is_finger: Bool) {
   if is_finger {
-    tab.finger_down(front, x - box.x, y - box.y)
+    tab.finger_down(target, x, y)
     tab.finger_up()
   } else {
-    tab.point_at(front, x - box.x, y - box.y)
+    tab.point_at(target, x, y)
     tab.pointer_down()
     tab.pointer_up()
   }
+}
+
+// Presses whatever is at this point of the window.
+pub fn press_window(tab: BrowserTab, x: F64, y: F64, is_finger: Bool) {
+  front = css(if tab.count(css("dialog")) > 0 { "dialog" } else { "main" })
+  box = tab.bounding_box(front)
+  press_at(tab, front, x - box.x, y - box.y, is_finger)
 }
 
 pub fn tap_window(tab: BrowserTab, x: F64, y: F64) { press_window(tab, x, y, true) }

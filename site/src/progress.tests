@@ -1,28 +1,30 @@
 import random
-import test_tabs { BrowserTab, css, open_blank_tab, open_tab, wait }
+import test_tabs { css, open_blank_tab, open_tab, wait }
 import ./in_view { Viewport }
 import ./known_aims { near_miss, win, win_in_2 }
-import ./player { Earpiece, NoLayout, aim_at, best_by_title, bests, launch, pick_tune, throw_at }
+import ./player {
+  Earpiece, NoLayout, aim_at, best_by_title, bests, launch, offers_star, pick_tune, throw_at,
+}
 import ./speaker { Speaker }
 import ./stray_presses { Positions }
 
 with test_tabs, Speaker = Earpiece {}, Positions = NoLayout {}, Viewport = NoLayout {}
 
-fn warns(tab: BrowserTab) -> Bool { tab.is_visible("Hint and Show me give up this tune’s star.") }
-
 test "help gives no score, and costs just that courtyard's star, even after a reload" {
   tab = open_tab("/")
-  expect warns(tab)
+  expect offers_star(tab)
   tab.click(each("Show me", "Hint"))
-  expect not warns(tab) and best_by_title(tab).is_empty() and bests(tab).is_empty()
+  expect not offers_star(tab) and best_by_title(tab).is_empty() and bests(tab).is_empty()
   tab.reload()
-  expect tab.count(css(".chalk")) == 0 and not warns(tab) and best_by_title(tab).is_empty()
+  expect tab.count(css(".chalk")) == 0 and not offers_star(tab) and best_by_title(tab).is_empty()
   throw_at(tab, win)
   expect best_by_title(tab) == ["100%"] and bests(tab) == ["100%"]
   tab.click("Next courtyard")
-  expect warns(tab)
+  expect offers_star(tab)
   throw_at(tab, win_in_2)
-  expect not warns(tab) and best_by_title(tab) == ["★ 100%"] and bests(tab) == ["100%", "★ 100%"]
+  expect not offers_star(tab)
+    and best_by_title(tab) == ["★ 100%"]
+    and bests(tab) == ["100%", "★ 100%"]
 }
 
 test "a hint after the ball has left doesn't cost the star, and nor does any help that follows" {
@@ -162,7 +164,7 @@ test "whatever two tabs do, the score, the star and the warning follow the rules
     shown = best.map(percent => if has_star { "★ {percent}%" } else { "{percent}%" })
     for either in tabs {
       expect best_by_title(either).first() == shown
-      expect warns(either) == not (has_had_help or has_star)
+      expect offers_star(either) == not (has_had_help or has_star)
     }
   }
 }

@@ -1,35 +1,17 @@
 // How the notebook and Skip share the screen with the courtyard, Throw and the result.
-import test_tabs { BoundingBox, BrowserTab, css, open_blank_tab, wait }
+import test_tabs { css, open_blank_tab, wait }
+import ./boxes { courtyard_and_throw, is_within, shows_courtyard, window }
 import ./known_aims { drifter, nineteen_notes_in_16, slow_win, thirteen_notes_in_4 }
 import ./levels
 import ./player {
-  Earpiece, TestClock, aim_at, best_by_title, entry, heard, open_courtyard, open_touch_screen,
-  pinned, press_window, shown_aim, tap_window, throw_at,
+  Earpiece, TestClock, aim_at, best_by_title, entry, heard, open_courtyard, pinned, press_window,
+  shown_aim, tap_window, throw_at,
 }
+import ./saved_text { fill_notebook, open_phone_with_notebook }
 import ./speaker { Speaker }
 import ./stray_presses { Timing }
 
 with test_tabs, Speaker = Earpiece {}, Timing = TestClock {}
-
-// In courtyard 4 the last of these is the best, and the one before it plays more than fit on a
-// line.
-fn fill_notebook(tab: BrowserTab) {
-  aims = [(-170, 100), (50, 50), (20, 64), (-57, 64), (97, 84), (-17, 34), (0, 50)]
-  listed = aims.map(((turn, power)) => "\{\"turn\":{turn},\"power\":{power}\}").join(",")
-  tab.store(:local, "notebooks", "\{\"notebooks\":\{\"4\":\{\"aims\":[{listed}],\"pins\":[]\}\}\}")
-}
-
-fn window(width: Int, height: Int) -> BoundingBox {
-  BoundingBox { x: 0.0, y: 0.0, width: F64(width), height: F64(height) }
-}
-
-// Scrolling goes by whole pixels, so this allows for part of one.
-fn is_within(inner: BoundingBox, outer: BoundingBox) -> Bool {
-  inner.x > outer.x - 1.0
-    and inner.x + inner.width < outer.x + outer.width + 1.0
-    and inner.y > outer.y - 1.0
-    and inner.y + inner.height < outer.y + outer.height + 1.0
-}
 
 test "at 1280 by 800 it all shows at once, and the courtyard stays still as entries are added" {
   set_time_limit(120s)
@@ -72,15 +54,9 @@ test "B brings the best into view in a list that scrolls" {
   expect is_within(tab.bounding_box(css(".chosen")), list)
 }
 
-fn open_phone(width: Int, height: Int) -> BrowserTab {
-  tab = open_touch_screen(4, width, height)
-  fill_notebook(tab)
-  tab
-}
-
 test "on the narrowest phone, all 13 notes of an entry can be read" {
   set_time_limit(120s)
-  tab = open_phone(320, 640)
+  tab = open_phone_with_notebook(320, 640)
   throw_at(tab, thirteen_notes_in_4)
   expect tab.texts(css(".entry:first-child .played")) == ["C E F G F A F G F E C E F"]
   discs = tab.bounding_boxes(css(".entry:first-child .disc"))
@@ -95,12 +71,12 @@ test "on the narrowest phone, all 13 notes of an entry can be read" {
 test "on a phone, a tap on an entry or on Replay shows the whole courtyard, and one on a pin doesn't scroll" {
   set_time_limit(120s)
   (width, height) = each((320, 640), (844, 390))
-  tab = open_phone(width, height)
+  tab = open_phone_with_notebook(width, height)
   for target in [entry(7), "Replay"] {
     tab.focus("Pin straight at power 50")
-    expect not is_within(tab.bounding_box(css(".yard")), window(width, height))
+    expect not shows_courtyard(tab, width, height)
     tab.tap(target)
-    expect is_within(tab.bounding_box(css(".yard")), window(width, height))
+    expect shows_courtyard(tab, width, height)
     wait(1s)
   }
 
@@ -112,7 +88,7 @@ test "on a phone, a tap on an entry or on Replay shows the whole courtyard, and 
 
 test "a double tap on an entry doesn't press the control that scrolls under it, but a later tap does" {
   set_time_limit(120s)
-  tab = open_phone(320, 640)
+  tab = open_phone_with_notebook(320, 640)
   tab.focus("Pin straight at power 50")
   tab.tap(entry(1))
   control = tab.bounding_box(each("Throw", "Power"))
@@ -120,7 +96,7 @@ test "a double tap on an entry doesn't press the control that scrolls under it, 
   wait(1s)
   tab.scroll_by(css(".verdict h2"), 0.0, tab.bounding_box(entry(1)).y + 20.0 - y)
   tap_window(tab, x, y)
-  expect is_within(tab.bounding_box(css(".yard")), window(320, 640))
+  expect shows_courtyard(tab, 320, 640)
   for pause in [200ms, 600ms] {
     wait(pause)
     tap_window(tab, x, y)
@@ -132,24 +108,24 @@ test "a double tap on an entry doesn't press the control that scrolls under it, 
 test "Skip shows with the whole courtyard, and moves neither that nor Throw as it comes and goes" {
   set_time_limit(120s)
   (width, height) = each((1280, 800), (320, 640))
-  tab = if width == 320 { open_phone(width, height) } else { open_courtyard(4) }
+  tab = if width == 320 { open_phone_with_notebook(width, height) } else { open_courtyard(4) }
   tab.resize(width, height)
 
   // The welcome would move the courtyard as it went.
   tab.click("Hear the tune")
   tab.scroll_by(css(".phrase"), 0.0, 250.0)
-  before = tab.bounding_boxes(css(".yard, #throw"))
+  before = courtyard_and_throw(tab)
   tab.click("Throw")
   wait(300ms)
-  expect tab.bounding_boxes(css(".yard, #throw")) == before
+  expect courtyard_and_throw(tab) == before
   expect is_within(tab.bounding_box("Skip"), before[0])
   expect is_within(before[0], window(width, height))
   tab.click("Skip")
-  expect tab.is_visible("Throw 1") and tab.bounding_boxes(css(".yard, #throw")) == before
+  expect tab.is_visible("Throw 1") and courtyard_and_throw(tab) == before
 }
 
 test "Skip stays in view when the top of the courtyard is scrolled away" {
-  tab = open_phone(320, 640)
+  tab = open_phone_with_notebook(320, 640)
   tab.tap("Throw")
   tab.scroll_by("Power", 0.0, tab.bounding_box(css(".yard")).y + 80.0)
   expect tab.bounding_box(css(".yard")).y < -70.0
@@ -157,7 +133,7 @@ test "Skip stays in view when the top of the courtyard is scrolled away" {
 }
 
 test "a tap that throws doesn't press the Skip that appears under it" {
-  tab = open_phone(320, 640)
+  tab = open_phone_with_notebook(320, 640)
   tab.tap("Hear the tune")
   tab.finger_down(css(".yard"), 100.0, 60.0)
   tab.finger_up()
@@ -205,7 +181,7 @@ test "the score that a skip brings doesn't wrap a long title, and so move the co
   aim_at(tab, solution)
   tab.press("t")
   tab.scroll_by(css(".yard"), 0.0, -500.0)
-  before = tab.bounding_boxes(css(".yard, #throw"))
+  before = courtyard_and_throw(tab)
   tab.click("Skip")
-  expect best_by_title(tab) == ["★ 100%"] and tab.bounding_boxes(css(".yard, #throw")) == before
+  expect best_by_title(tab) == ["★ 100%"] and courtyard_and_throw(tab) == before
 }

@@ -1,28 +1,23 @@
 import test_tabs { BrowserTab, css, open_blank_tab, open_tab }
+import ./aim { Aim }
 import ./in_view { Viewport }
 import ./known_aims { half_right_in_13, near_miss, straight, win, win_in_2 }
 import ./player {
-  Earpiece, NoLayout, best_by_title, best_noted, bests, launch, noted_aims, noted_scores, pinned,
-  throw_at,
+  Earpiece, NoLayout, best_by_title, best_noted, bests, launch, noted_aims, noted_scores,
+  offers_star, pinned, refuses_pin, throw_at,
 }
+import ./saved_text { book_of, shelf_of }
 import ./speaker { Speaker }
 import ./stray_presses { Positions }
 
 with test_tabs, Speaker = Earpiece {}, Positions = NoLayout {}, Viewport = NoLayout {}
 
-const near_miss_text = `{"turn":50,"power":64}`
 const starred = `{"bests":[{"number":1,"percent":100,"has_star":true}]}`
 
-fn book_of(aims: Str, pins: Str = "") -> Text { "\{\"aims\":[{aims}],\"pins\":[{pins}]\}" }
-
 // The aims that are so many half degrees to the right, counting from 1.
-fn some_aims(count: Int) -> Text {
-  List.filled_by(count, i => "\{\"turn\":{i + 1},\"power\":50\}").join(",")
-}
+fn some_aims(count: Int) -> List<Aim> { List.filled_by(count, i => Aim { turn: i + 1, power: 50 }) }
 
-fn shelf_of(first: Str, second: Str) -> Text {
-  "\{\"notebooks\":\{\"1\":{first},\"2\":{second}\}\}"
-}
+fn first_two(first: Text, second: Text) -> Text { shelf_of([(1, first), (2, second)]) }
 
 test "a made-up tune's notebook is saved too" {
   tab = open_tab("/?yard=13")
@@ -44,16 +39,16 @@ test "a notebook that can't be read is empty, and costs no other its entries" {
   damaged = each(
     "null",
     `"torn out"`,
-    book_of(`{"turn":171,"power":50}`),
+    `{"aims":[{"turn":171,"power":50}],"pins":[]}`,
     book_of(some_aims(9)),
-    book_of("{near_miss_text},{near_miss_text}"),
+    book_of([near_miss, near_miss]),
     book_of(some_aims(4), pins: some_aims(4)),
-    book_of(some_aims(1), pins: near_miss_text),
+    book_of(some_aims(1), pins: [near_miss]),
   )
 
   tab = open_blank_tab()
   tab.set_frame_rate(10)
-  tab.store(:local, "notebooks", shelf_of(damaged, book_of(near_miss_text)))
+  tab.store(:local, "notebooks", first_two(damaged, book_of([near_miss])))
   tab.visit("/?yard=1")
   expect noted_aims(tab).is_empty()
   throw_at(tab, straight)
@@ -97,7 +92,7 @@ test "scores that can't be read go without a message, and cost no notebook or re
 test "a record of help that can't be read counts as no help, and costs no score or notebook" {
   tab = open_after_damage_to("helped")
   expect best_by_title(tab) == ["75%"] and noted_aims(tab) == ["25.0° right at 64"]
-  expect tab.is_visible("Hint and Show me give up this tune’s star.")
+  expect offers_star(tab)
   throw_at(tab, win)
   expect best_by_title(tab) == ["★ 100%"]
 }
@@ -120,22 +115,22 @@ test "two tabs whose balls are in the air together both have them noted" {
 
 test "a tab that was frozen doesn't overwrite what another has noted" {
   tab = open_tab("/")
-  tab.store(:local, "notebooks", shelf_of(book_of(near_miss_text), book_of("")), is_heard: false)
+  tab.store(:local, "notebooks", first_two(book_of([near_miss]), book_of([])), is_heard: false)
   throw_at(tab, straight)
   expect noted_scores(tab) == "0% 75%"
 }
 
 test "a tab that was frozen can't add a fourth pin to three from another" {
   tab = open_blank_tab()
-  tab.store(:local, "notebooks", shelf_of(book_of(some_aims(4)), book_of("")))
+  tab.store(:local, "notebooks", first_two(book_of(some_aims(4)), book_of([])))
   tab.visit("/?yard=1")
   tab.store(
     :local,
     "notebooks",
-    shelf_of(book_of(some_aims(4), pins: some_aims(3)), book_of("")),
+    first_two(book_of(some_aims(4), pins: some_aims(3)), book_of([])),
     is_heard: false,
   )
   tab.click("Pin 2.0° right at power 50")
   expect pinned(tab) == ["0.5° right at 50", "1.0° right at 50", "1.5° right at 50"]
-  expect tab.is_visible("A notebook has only three pins. Unpin one first.")
+  expect refuses_pin(tab)
 }

@@ -3,7 +3,8 @@ import ./aim { Aim }
 import ./in_view { Viewport }
 import ./known_aims { near_miss, win, win_in_13, win_in_2 }
 import ./player {
-  Earpiece, NoLayout, best_by_title, bests, heard, launch, origin, pick_tune, shown_aim, throw_at,
+  Earpiece, NoLayout, best_by_title, bests, chalked_legs, heard, launch, origin, pick_tune,
+  shown_aim, throw_at,
 }
 import ./speaker { Speaker }
 import ./stray_presses { Positions }
@@ -119,5 +120,5 @@ test "picking the courtyard that you're in plays its tune, and keeps the aim, re
   wait(4s)
   expect heard()[4..] == [:e, :d, :c] and shown_aim(tab) == ["25.0° right", "64"]
   expect origin(tab) == ["Throw 1"] and tab.texts(css(".percent")) == ["75%"]
-  expect tab.count(css(".chalk path")) == 1
+  expect chalked_legs(tab) == 1
 }

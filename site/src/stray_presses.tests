@@ -1,9 +1,10 @@
 // Double taps and double clicks. The page is never slow here, so test/fingers.mjs tries that.
 import test_tabs { BrowserTab, css, wait }
+import ./boxes { middle }
 import ./known_aims { drifter }
 import ./player {
-  Earpiece, TestClock, aim_at, heard, open_touch_screen, origin, press_window, shown_aim,
-  tap_window, tune_button,
+  Earpiece, TestClock, aim_at, chalked_legs, heard, offers_star, open_touch_screen, origin,
+  press_window, shown_aim, tap_window, tune_button,
 }
 import ./speaker { Speaker }
 import ./tunes
@@ -29,13 +30,8 @@ test "a double tap on any tune in the songbook plays that tune, and does nothing
     wait(10s)
     expect tab.is_visible(tune.title) and heard() == before + tune.notes
     expect tab.count(css(".best, .percent, .entry")) == 0 and shown_aim(tab) == ["straight", "50"]
-    expect tab.is_visible("Hint and Show me give up this tune’s star.")
+    expect offers_star(tab)
   }
-}
-
-fn middle(tab: BrowserTab, target: Str) -> (F64, F64) {
-  box = tab.bounding_box(target)
-  (box.x + box.width / 2.0, box.y + box.height / 2.0)
 }
 
 fn press_quickly(tab: BrowserTab, targets: [Str], is_finger: Bool) {
@@ -45,8 +41,6 @@ fn press_quickly(tab: BrowserTab, targets: [Str], is_finger: Bool) {
     wait(200ms)
   }
 }
-
-fn chalked_legs(tab: BrowserTab) -> Int { tab.count(css(".chalk path")) }
 
 test "quick presses each count, on a button that stays put or somewhere else" {
   set_time_limit(120s)
