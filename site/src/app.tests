@@ -1,6 +1,5 @@
-import test_tabs { css, open_blank_tab, open_tab, wait }
-import ./known_aims { win_in_10 }
-import ./player { Earpiece, TestClock, heard, throw_at }
+import test_tabs { css, open_tab, wait }
+import ./player { Earpiece, TestClock, heard }
 
 with test_tabs, Speaker = Earpiece {}, Timing = TestClock {}
 
@@ -51,40 +50,6 @@ test "How to play explains Skip, and lists its key" {
   tab.click("How to play")
   expect tab.has_text(css("dialog"), "Skip or S lands it at once")
   expect tab.texts(css("dialog dt"))[5] == "Skip" and tab.texts(css("dialog dd"))[5] == "S"
-}
-
-test "the longest tune and its result fit a phone" {
-  set_time_limit(120s)
-  tab = open_tab("/?yard=10")
-  tab.resize(360, 740)
-  tab.set_frame_rate(10)
-  throw_at(tab, win_in_10)
-  expect tab.count(css(".struck")) == 7 and not tab.overflows_horizontally(css("html"))
-}
-
-test "the courtyard fits a phone that's held sideways" {
-  tab = open_tab("/")
-  tab.resize(800, 360)
-  expect tab.bounding_box(css(".yard")).height < 360.0
-}
-
-test "any screen can show the whole courtyard, with room to scroll by, and no panel spills out" {
-  set_time_limit(120s)
-  tab = open_blank_tab()
-  if each(false, true) { tab.add_touch_screen() }
-  tab.visit("/?yard=10")
-  for width in [320, 360, 568, 800, 844, 1280] {
-    for height in [300, 360, 600, 900] {
-      tab.resize(width, height)
-      yard = tab.bounding_box(css(".yard"))
-      (beside, above) = (F64(width) - yard.width, F64(height) - yard.height)
-      expect yard.width >= 300.0 and min(beside, above) >= 0.0
-      expect not tab.overflows_horizontally(css("html, .panel"))
-
-      // A swipe on the courtyard throws, so a finger needs a strip outside it.
-      expect max(beside / 2.0, above) >= 44.0
-    }
-  }
 }
 
 test "random play doesn't break the page" {

@@ -1,5 +1,6 @@
 // Questions about where things are in the window, which the page tests share.
 import test_tabs { BoundingBox, BrowserTab, css }
+import ./player { courtyard }
 
 pub fn window(width: Int, height: Int) -> BoundingBox {
   BoundingBox { x: 0.0, y: 0.0, width: F64(width), height: F64(height) }
@@ -14,7 +15,7 @@ pub fn is_within(inner: BoundingBox, outer: BoundingBox) -> Bool {
 }
 
 pub fn shows_courtyard(tab: BrowserTab, width: Int, height: Int) -> Bool {
-  is_within(tab.bounding_box(css(".yard")), window(width, height))
+  is_within(tab.bounding_box(courtyard), window(width, height))
 }
 
 pub fn courtyard_and_throw(tab: BrowserTab) -> List<BoundingBox> {

@@ -5,8 +5,8 @@ import ./in_view { Viewport }
 import ./known_aims { near_miss, only_d, only_e, straight, win }
 import ./notes { Note }
 import ./player {
-  Earpiece, NoLayout, aim_at, best_by_title, entry, heard, is_ball_home, launch, noted_scores,
-  open_courtyard, origin, shown_aim, shown_result, throw_at, tune_button,
+  Earpiece, NoLayout, aim_at, best_by_title, courtyard, entry, heard, is_ball_home, launch,
+  noted_scores, open_courtyard, origin, shown_aim, shown_result, throw_at, tune_button,
 }
 import ./saved_text { book_of, shelf_of }
 import ./speaker { Speaker }
@@ -63,10 +63,10 @@ test "choosing calls off a drag of the arrow" {
   tab = open_courtyard(1)
   throw_at(tab, near_miss)
   aim_at(tab, Aim { turn: 0, power: 10 })
-  tab.point_at(css(".yard"), 30.0, 400.0)
+  tab.point_at(courtyard, 30.0, 400.0)
   tab.pointer_down()
   tab.press("b")
-  tab.point_at(css(".yard"), 60.0, 400.0)
+  tab.point_at(courtyard, 60.0, 400.0)
   tab.pointer_up()
   expect shown_aim(tab) == ["25.0° right", "64"] and origin(tab) == ["From the notebook"]
 }

@@ -41,6 +41,8 @@ pub fn heard() -> List<Note> {
   Speaker.clang.calls.map(call => call.args.note)
 }
 
+pub const courtyard = css(".yard")
+
 pub fn aim_at(tab: BrowserTab, aimed: Aim) {
   tab.type("Direction", "{aimed.turn}")
   tab.type("Power", "{aimed.power}")

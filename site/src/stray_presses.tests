@@ -1,11 +1,13 @@
-// Double taps and double clicks. The page is never slow here, so test/fingers.mjs tries that.
-import test_tabs { BrowserTab, css, wait }
-import ./boxes { middle }
-import ./known_aims { drifter }
+// Double presses, and the other presses that the page changes under. The page is never slow here,
+// so test/stray_presses.mjs tries that.
+import test_tabs { BrowserTab, css, open_blank_tab, open_tab, wait }
+import ./boxes { middle, shows_courtyard }
+import ./known_aims { drifter, slow_win, win }
 import ./player {
-  Earpiece, TestClock, aim_at, chalked_legs, heard, offers_star, open_touch_screen, origin,
-  press_window, shown_aim, tap_window, tune_button,
+  Earpiece, TestClock, aim_at, chalked_legs, courtyard, entry, has_thrown, heard, offers_star,
+  open_touch_screen, origin, press_at, press_window, shown_aim, tap_window, tune_button,
 }
+import ./saved_text { open_phone_with_notebook }
 import ./speaker { Speaker }
 import ./tunes
 
@@ -62,7 +64,7 @@ test "a press on something new is a second half just if it's within half a secon
   is_finger = each(true, false)
   tab = open_touch_screen(1, 390, 844)
   tab.click("Hear the tune")
-  (x, y) = middle(tab, css(".yard"))
+  (x, y) = middle(tab, courtyard)
   for (pause, slip, counts) in [(490ms, 29.0, false), (510ms, 0.0, true), (100ms, 31.0, true)] {
     tab.press_in("Songbook", "enter")
     wait(1s)
@@ -77,7 +79,7 @@ test "a press on something new is a second half just if it's within half a secon
 test "a double press in the courtyard doesn't aim at a spot that moved under it as the welcome went" {
   set_time_limit(120s)
   tab = open_touch_screen(1, 320, 640)
-  (x, y) = middle(tab, css(".yard"))
+  (x, y) = middle(tab, courtyard)
   tap_window(tab, x + 30.0, y + 50.0)
   thrown = shown_aim(tab)
   wait(200ms)
@@ -115,8 +117,115 @@ test "a swipe scrolls straight after a tap, and a tap counts straight after a sw
   expect tab.bounding_box(css("main")).y < -100.0
 
   wait(1s)
-  tab.scroll_by(css(".yard"), 0.0, -500.0)
+  tab.scroll_by(courtyard, 0.0, -500.0)
   swipe_up(tab, 250.0, 230.0)
   tap_window(tab, 250.0, 230.0)
   expect tab.is_visible("Skip")
+}
+
+test "a double click on Hear the tune plays the tune" {
+  tab = open_tab("/")
+  tab.set_frame_rate(10)
+  tab.point_at("Hear the tune", 20.0, 15.0)
+  for _ in 0..2 {
+    tab.pointer_down()
+    tab.pointer_up()
+    wait(150ms)
+  }
+
+  wait(3s)
+  expect not has_thrown(tab) and heard() == [:e, :d, :c]
+}
+
+test "a double press on anything that covers the courtyard doesn't reach it, but a later one does" {
+  set_time_limit(120s)
+  tab = open_tab("/")
+  tab.resize(1700, 1000)
+  tab.set_frame_rate(10)
+  aim_at(tab, win)
+  (opener, cover) = each(
+    ("Hint", "Hear the tune"),
+    ("Throw", "Next courtyard"),
+    ("Songbook", "Make me up a tune"),
+    ("How to play", "Close"),
+  )
+
+  tab.click(opener)
+  wait(4s)
+  (button, behind) = (tab.bounding_box(cover), tab.bounding_box(courtyard))
+  scale = 1100.0 / behind.width
+  (x, y) = ((button.x + 20.0 - behind.x) * scale, (button.y + 20.0 - behind.y) * scale)
+  is_finger = each(false, true)
+  press_at(tab, cover, 16.0, 16.0, is_finger)
+  aimed = shown_aim(tab)
+  wait(200ms)
+  press_at(tab, courtyard, x, y, is_finger)
+  expect shown_aim(tab) == aimed and not has_thrown(tab)
+  wait(600ms)
+  press_at(tab, courtyard, x, y, is_finger)
+  expect has_thrown(tab)
+}
+
+test "a quick press in the courtyard counts, if it's far from the last one" {
+  tab = open_tab("/")
+  press_at(tab, "Hear the tune", 16.0, 16.0, false)
+  press_at(tab, courtyard, 550.0, 400.0, false)
+  expect has_thrown(tab)
+}
+
+test "a double tap on an entry doesn't press the control that scrolls under it, but a later tap does" {
+  set_time_limit(120s)
+  tab = open_phone_with_notebook(320, 640)
+  tab.focus("Pin straight at power 50")
+  tab.tap(entry(1))
+  control = tab.bounding_box(each("Throw", "Power"))
+  (x, y) = (control.x + 10.0, control.y + control.height / 2.0)
+  wait(1s)
+  tab.scroll_by(css(".verdict h2"), 0.0, tab.bounding_box(entry(1)).y + 20.0 - y)
+  tap_window(tab, x, y)
+  expect shows_courtyard(tab, 320, 640)
+  for pause in [200ms, 600ms] {
+    wait(pause)
+    tap_window(tab, x, y)
+    is_as_chosen = tab.count(css(".chosen")) == 1 and shown_aim(tab) == ["85.0° left", "100"]
+    expect is_as_chosen == (pause == 200ms)
+  }
+}
+
+test "a double press on Skip, or one that's just too late, presses nothing else" {
+  set_time_limit(120s)
+  is_phone = each(true, false)
+  tab = open_blank_tab()
+  if is_phone { tab.add_touch_screen() }
+  tab.visit("/")
+  tab.set_frame_rate(10)
+  if is_phone { tab.resize(320, 640) } else { tab.resize(1280, 800) }
+
+  // A win brings up Next courtyard.
+  (thrown, is_late) = each((drifter, false), (slow_win, false), (drifter, true))
+  aim_at(tab, thrown)
+  aimed = shown_aim(tab)
+  tab.press("t")
+  tab.scroll_by(courtyard, 0.0, -500.0)
+  (skip, yard) = (tab.bounding_box("Skip"), tab.bounding_box(courtyard))
+  (x, y) = (skip.x + skip.width - 5.0, skip.y + skip.height / 2.0)
+  if is_late { wait(5500ms) } else { press_window(tab, x, y, is_phone) }
+  wait(200ms)
+  expect not tab.is_visible("Skip")
+  press_window(tab, x, y, is_phone)
+  expect tab.is_visible("Throw 1") and not tab.is_visible("Replaying") and shown_aim(tab) == aimed
+  expect tab.is_focused("Throw") and tab.bounding_box(courtyard) == yard
+
+  // Later, that corner is the courtyard's again.
+  wait(600ms)
+  press_window(tab, x, y, is_phone)
+  expect tab.is_visible("Skip")
+}
+
+test "a tap that throws doesn't press the Skip that appears under it" {
+  tab = open_phone_with_notebook(320, 640)
+  tab.tap("Hear the tune")
+  tab.finger_down(courtyard, 100.0, 60.0)
+  tab.finger_up()
+  expect tab.is_visible("Skip") and not tab.is_visible("Throw 1")
 }
