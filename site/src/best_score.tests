@@ -1,7 +1,10 @@
 import test_tabs { open_tab, wait }
+import ./aim { Aim }
 import ./in_view { Viewport }
-import ./known_aims { half_right_in_13, straight, win_in_13 }
-import ./player { Earpiece, NoLayout, best_by_title, bests, heard, launch, pick_tune, throw_at }
+import ./known_aims { half_right_in_13, near_miss, straight, win, win_in_13 }
+import ./player {
+  Earpiece, NoLayout, best_by_title, bests, heading, heard, launch, pick_tune, throw_at,
+}
 import ./speaker { Speaker }
 import ./stray_presses { Positions }
 
@@ -30,4 +33,15 @@ test "a best score of nothing shows too, and only in its own courtyard" {
   expect best_by_title(tab).is_empty()
   tab.back()
   expect best_by_title(tab) == ["0%"]
+}
+
+test "the best score is kept, and a later visit starts at the first tune that's left" {
+  tab = open_tab("/")
+  expect bests(tab).is_empty()
+  throw_at(tab, near_miss)
+  expect bests(tab) == ["75%"] and not tab.is_visible("Next courtyard")
+  throw_at(tab, win)
+  throw_at(tab, Aim { turn: 0, power: 64 })
+  later = open_tab("/")
+  expect heading(later) == "Courtyard 2: Kumbaya" and bests(later) == ["★ 100%"]
 }

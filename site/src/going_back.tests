@@ -187,20 +187,6 @@ test "a pressed note can't pass for a strike in a replay" {
   expect heard() == [:e, :e]
 }
 
-test "a win that followed help earns no star when it's chosen and replayed" {
-  tab = open_courtyard(1)
-  tab.click("Show me")
-  wait(9s)
-  expect noted_scores(tab) == ""
-  throw_at(tab, win)
-  tab.reload()
-  tab.click(entry(1))
-  tab.click("Replay")
-  wait(9s)
-  expect heard()[6..] == [:e, :d, :c] and Speaker.wake.calls.size == 3
-  expect noted_scores(tab) == "100%" and best_by_title(tab) == ["100%"]
-}
-
 test "choosing and replaying save nothing, even where the score has been cleared" {
   tab = open_courtyard(1)
   throw_at(tab, win)

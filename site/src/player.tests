@@ -68,6 +68,10 @@ pub fn pick_tune(tab: BrowserTab, number: Int) {
   tab.click(tune_button(number))
 }
 
+pub fn heading(tab: BrowserTab) -> Text {
+  tab.texts(css(".phrase .eyebrow, .phrase h2")).join(": ")
+}
+
 pub fn shown_aim(tab: BrowserTab) -> List<Text> { tab.texts(css(".dial b")) }
 
 pub fn has_thrown(tab: BrowserTab) -> Bool { tab.count(css(".trail")) > 0 }

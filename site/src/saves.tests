@@ -1,5 +1,5 @@
+// What the browser keeps: older saves, damaged ones, and tabs that save together.
 import test_tabs { BrowserTab, css, open_blank_tab, open_tab }
-import ./aim { Aim }
 import ./in_view { Viewport }
 import ./known_aims { half_right_in_13, near_miss, straight, win, win_in_2 }
 import ./player {
@@ -133,4 +133,22 @@ test "a tab that was frozen can't add a fourth pin to three from another" {
   tab.click("Pin 2.0° right at power 50")
   expect pinned(tab) == ["0.5° right at 50", "1.0° right at 50", "1.5° right at 50"]
   expect refuses_pin(tab)
+}
+
+test "a save from before help was remembered keeps its scores and stars, and has had no help" {
+  first = `{"number":1,"percent":100,"has_star":false}`
+  second = `{"number":2,"percent":100,"has_star":true}`
+  tab = open_blank_tab()
+  tab.store(:local, "progress", "\{\"bests\":[{first},{second}]\}")
+  tab.visit("/?yard=1")
+  expect best_by_title(tab) == ["100%"] and bests(tab) == ["100%", "★ 100%"]
+  throw_at(tab, win)
+  expect bests(tab) == ["★ 100%", "★ 100%"]
+}
+
+test "two tabs that throw at once each save the score of their own courtyard" {
+  (first, second) = (open_tab("/?yard=1"), open_tab("/?yard=2"))
+  launch(first, near_miss)
+  throw_at(second, win_in_2)
+  expect bests(first) == ["75%", "★ 100%"] and bests(second) == bests(first)
 }

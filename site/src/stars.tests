@@ -1,9 +1,11 @@
+// Help, and the star that it gives up.
 import random
-import test_tabs { css, open_blank_tab, open_tab, wait }
+import test_tabs { css, open_tab, wait }
 import ./in_view { Viewport }
 import ./known_aims { near_miss, win, win_in_2 }
 import ./player {
-  Earpiece, NoLayout, aim_at, best_by_title, bests, launch, offers_star, pick_tune, throw_at,
+  Earpiece, NoLayout, aim_at, best_by_title, bests, entry, heard, launch, noted_scores, offers_star,
+  open_courtyard, pick_tune, throw_at,
 }
 import ./speaker { Speaker }
 import ./stray_presses { Positions }
@@ -84,15 +86,40 @@ test "Listen and a note aren't help, and nor is a Show me that shows nothing" {
   expect best_by_title(tab) == ["★ 100%"]
 }
 
-test "a save from before help was remembered keeps its scores and stars, and has had no help" {
-  first = `{"number":1,"percent":100,"has_star":false}`
-  second = `{"number":2,"percent":100,"has_star":true}`
-  tab = open_blank_tab()
-  tab.store(:local, "progress", "\{\"bests\":[{first},{second}]\}")
-  tab.visit("/?yard=1")
-  expect best_by_title(tab) == ["100%"] and bests(tab) == ["100%", "★ 100%"]
+test "there's no star after help" {
+  tab = open_tab("/")
+  tab.click(each("Hint", "Show me"))
+  wait(4s)
+  expect bests(tab).is_empty()
   throw_at(tab, win)
-  expect bests(tab) == ["★ 100%", "★ 100%"]
+  expect bests(tab) == ["100%"]
+}
+
+test "the chalk is wiped on leaving, but a later visit still can't earn the star" {
+  tab = open_tab("/")
+  tab.set_frame_rate(10)
+  tab.click("Hint")
+  throw_at(tab, win)
+  tab.click("Next courtyard")
+  tab.back()
+  expect bests(tab) == ["100%"] and tab.count(css(".chalk")) == 0
+  tab.click("Listen")
+  throw_at(tab, win)
+  expect bests(tab) == ["100%"] and tab.is_visible("Note perfect!")
+}
+
+test "a win that followed help earns no star when it's chosen and replayed" {
+  tab = open_courtyard(1)
+  tab.click("Show me")
+  wait(9s)
+  expect noted_scores(tab) == ""
+  throw_at(tab, win)
+  tab.reload()
+  tab.click(entry(1))
+  tab.click("Replay")
+  wait(9s)
+  expect heard()[6..] == [:e, :d, :c] and Speaker.wake.calls.size == 3
+  expect noted_scores(tab) == "100%" and best_by_title(tab) == ["100%"]
 }
 
 type Move =
