@@ -3,11 +3,12 @@
 import assert from "node:assert/strict";
 import { test } from "node:test";
 import { setTimeout as sleep } from "node:timers/promises";
+import { drifter } from "./known_aims.mjs";
 import { openPhone } from "./phone.mjs";
 
 async function openWithArrowHeld() {
   const phone = await openPhone(1, 390, 844);
-  await phone.aim(26, 8);
+  await phone.aim(...drifter);
   const { x, y, width, height } = await phone.box(".yard");
   await phone.touch("touchStart", [{ x: x + width / 2, y: y + height / 3 }]);
   await phone.settle();

@@ -4,6 +4,7 @@
 import assert from "node:assert/strict";
 import { test } from "node:test";
 import { setTimeout as sleep } from "node:timers/promises";
+import { drifter, win } from "./known_aims.mjs";
 import { openPhone } from "./phone.mjs";
 
 const noSound = "delete window.AudioContext;";
@@ -71,8 +72,8 @@ const pin = (turn) => `Pin ${(turn / 2).toFixed(1)}° right at power 8`;
 // Lands four throws, pins three, and tries to pin the fourth.
 async function overPin(phone) {
   for (const turn of [26, 24, 22, 20]) {
-    await phone.aim(turn, 8);
-    for (const name of ["Throw", "Skip", pin(turn)]) await phone.click(name);
+    await phone.land(turn, 8);
+    await phone.click(pin(turn));
   }
 }
 
@@ -105,7 +106,7 @@ for (const [width, height] of [[320, 640], [375, 667], [390, 844], [667, 375]]) 
 test("the warning that sound couldn't start leaves Skip clear, and Play on hides it", async () => {
   const phone = await openPhone(1, 320, 640, noSound + stillAir + lookout);
   await phone.bringTo(".yard", 0);
-  await phone.aim(26, 8);
+  await phone.aim(...drifter);
   await tapOn(phone, "Throw");
   await expectSkipBeside(phone, "Sound couldn’t start.");
   await tapOn(phone, "Play on");
@@ -115,7 +116,7 @@ test("the warning that sound couldn't start leaves Skip clear, and Play on hides
 
 test("a message leaves the header's buttons and Next courtyard to be pressed", async () => {
   const phone = await openPhone(1, 320, 640, noSound + stillAir + lookout);
-  await phone.aim(57, 64);
+  await phone.aim(...win);
   await phone.click("Throw");
   await tapOn(phone, "Songbook");
   await tapOn(phone, "Close");

@@ -96,6 +96,12 @@ export async function openPhone(yard, width, height, prelude = "") {
       await phone.settle();
     },
 
+    // Makes a throw, and skips the wait for it.
+    async land(turn, power) {
+      await phone.aim(turn, power);
+      for (const name of ["Throw", "Skip"]) await phone.click(name);
+    },
+
     // `type` is "touchStart", "touchMove" or "touchEnd", and `at` is the time in milliseconds.
     touch(type, fingers, at = Date.now()) {
       const touchPoints = fingers.map((finger, id) => ({ id, ...finger }));

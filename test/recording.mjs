@@ -4,6 +4,7 @@ import { readFile } from "node:fs/promises";
 import { after } from "node:test";
 import { launch } from "./chromium.mjs";
 import { findNotes, peak } from "./ear.mjs";
+import { win } from "./known_aims.mjs";
 
 const studio = await readFile(new URL("studio.js", import.meta.url), "utf8");
 export const chromium = await launch(process.env.SITE, studio);
@@ -34,5 +35,5 @@ export async function record(yard, ...steps) {
 export const firstPresses = {
   "Listen": click("Listen"),
   "Show me": click("Show me"),
-  "the winning throw": throwAt(57, 64),
+  "the winning throw": throwAt(...win),
 };

@@ -2,6 +2,7 @@
 // Plays the built page in a browser that refuses to start sound.
 import assert from "node:assert/strict";
 import { test } from "node:test";
+import { win } from "./known_aims.mjs";
 import { chromium, click, firstPresses, record, throwAt, wait } from "./recording.mjs";
 
 const pageText = "document.body.innerText";
@@ -26,7 +27,7 @@ const hasWon = async (tab) => assert.match(await tab.run(pageText), /Note perfec
 
 for (const how of ["won't resume", "won't open", "closes", "is missing"]) {
   test(`if Web Audio ${how}, the page says so, plays on, and tries at each press`, async () => {
-    const refused = [`studio.refuseSound("${how}")`, ...throwAt(57, 64), wait(4), hasWon];
+    const refused = [`studio.refuseSound("${how}")`, ...throwAt(...win), wait(4), hasWon];
     const refusedAgain = [warnsOfSound(true), click("Note 3, C"), wait(0.1), warnsOfSound(true)];
     const retries = Object.values(firstPresses).map((press) => [press, "E D C"]);
     for (const [press, tune] of [...retries, [click("Note 2, D"), "D"]]) {
@@ -52,7 +53,7 @@ test("a warning that's been dismissed comes back at the next refusal", async () 
 });
 
 test("Skip tries again too, and its last note is held while sound starts", async () => {
-  const refused = [`studio.refuseSound("won't resume")`, ...throwAt(57, 64), wait(0.1)];
+  const refused = [`studio.refuseSound("won't resume")`, ...throwAt(...win), wait(0.1)];
   const skipped = ["studio.allowSound()", click("Skip"), wait(1), warnsOfSound(false), hasWon];
   const { names } = await record(1, refused, warnsOfSound(true), skipped);
   assert.deepEqual(names, ["C"]);

@@ -3,6 +3,7 @@
 import assert from "node:assert/strict";
 import { test } from "node:test";
 import { lastAbove, levelOf } from "./ear.mjs";
+import { flurryIn3, nineteenNotesIn16, win, winIn5 } from "./known_aims.mjs";
 import { chromium, click, firstPresses, record, throwAt, wait } from "./recording.mjs";
 
 for (const [name, press] of Object.entries(firstPresses)) {
@@ -63,7 +64,7 @@ test("of two hits with the gale behind them, the harder is louder and brighter",
 
 test("a replay rings as loud and as bright as its throw did, wherever the aim has gone", async () => {
   const replay = [`studio.slide("Power", 10)`, click("Replay"), wait(4)];
-  const { notes, names } = await record(1, throwAt(57, 64), wait(5), replay);
+  const { notes, names } = await record(1, throwAt(...win), wait(5), replay);
   assert.equal(names.join(" "), "E D C E D C");
   for (const [i, thrown] of notes.slice(0, 3).entries()) {
     for (const measure of ["left", "right", "brightness"]) {
@@ -75,14 +76,14 @@ test("a replay rings as loud and as bright as its throw did, wherever the aim ha
 
 test("a flurry of the hardest hits doesn't clip, or lose a note", async () => {
   // Its first four strikes come within half a second, with forces of 83 and up.
-  const { names } = await record(3, throwAt(-48, 100), wait(4));
+  const { names } = await record(3, throwAt(...flurryIn3), wait(4));
   assert.equal(names.join(" "), "D C′ D C′ D G D");
 });
 
 const skipped = (turn, power) => [...throwAt(turn, power), wait(0.1), click("Skip"), wait(4)];
 
 test("a skip plays the strikes that were yet to come, a tenth of a second apart", async () => {
-  for (const [yard, turn, power, tune] of [[1, 57, 64, "EDC"], [5, -60, 81, "AAAF"]]) {
+  for (const [yard, turn, power, tune] of [[1, ...win, "EDC"], [5, ...winIn5, "AAAF"]]) {
     const { notes, right } = await record(yard, skipped(turn, power));
     const start = notes[0].seconds;
     const tenths = notes.map((note) => Math.round(10 * (note.seconds - start)));
@@ -97,7 +98,7 @@ test("a skip plays the strikes that were yet to come, a tenth of a second apart"
 });
 
 test("skipping a flurry of the hardest hits, or 19 strikes, doesn't clip", async () => {
-  for (const [yard, turn, power] of [[3, -48, 100], [16, 60, 88]]) {
+  for (const [yard, turn, power] of [[3, ...flurryIn3], [16, ...nineteenNotesIn16]]) {
     const { right } = await record(yard, skipped(turn, power));
     assert.ok(lastAbove(0.002, right) > 1, "it's silent");
   }
@@ -134,7 +135,7 @@ test("sound that's slow to start begins with the latest note, if it's still ring
 
 test("a browser that has no Web Audio can still play the game", async () => {
   const tab = await chromium.open("/?yard=1");
-  for (const step of ["delete window.AudioContext", ...throwAt(57, 64), wait(4)]) {
+  for (const step of ["delete window.AudioContext", ...throwAt(...win), wait(4)]) {
     await tab.run(step);
   }
   assert.equal(await tab.run(`document.querySelector(".percent")?.textContent`), "100%");
