@@ -1,5 +1,5 @@
 // Double presses, and the other presses that the page changes under. The page is never slow here,
-// so test/stray_presses.mjs tries that.
+// so test/stray_presses*.mjs try that.
 import test_tabs { BrowserTab, css, open_blank_tab, open_tab, wait }
 import ./boxes { middle, shows_courtyard }
 import ./known_aims { drifter, slow_win, win }
